@@ -1,0 +1,84 @@
+// Checks the caller's candidates, and lists those that can be chosen: the sampling frame.
+
+import ./chances { Length, step }
+
+// A place that could be sampled. x and y are on a flat map, in the same unit. A candidate's chance
+// is in proportion to its weight, and one with a weight of 0 is never chosen.
+pub data Candidate { x: F64, y: F64, weight: F64 = 1.0 }
+
+// Why a sample can't be drawn. An index is a position in the list of candidates.
+pub type DrawError =
+  | bad_coordinates(Size)
+  | bad_weight(Size)
+  | size_below_one
+  | too_few_candidates(Size)  // This holds the number that have a positive weight.
+
+DrawError is Shown {
+  fn text(self) -> Text {
+    match self {
+      :bad_coordinates(index) => "the candidate at index {index} has a coordinate that isn't finite"
+      :bad_weight(index) => "the candidate at index {index} has a negative or non-finite weight"
+      :size_below_one => "a sample needs at least one site"
+      :too_few_candidates(count) =>
+        "more sites were requested than the {count} that have a positive weight"
+    }
+  }
+}
+
+// A candidate that has a positive weight.
+pub data Entry { index: Size, length: Length }
+
+pub spec fn is_usable(candidate: Candidate) -> Bool {
+  candidate.x.is_finite()
+    and candidate.y.is_finite()
+    and candidate.weight.is_finite()
+    and candidate.weight >= 0.0
+}
+
+pub spec fn eligible_count(candidates: [Candidate]) -> Int {
+  candidates.count(candidate => candidate.weight > 0.0)
+}
+
+// Each entry stands for a different candidate, whose weight is positive.
+pub spec fn are_drawn_from(entries: [Entry], candidates: [Candidate]) -> Bool {
+  entries.all_distinct(entry => entry.index) and every entry in entries {
+    entry.index < candidates.size and candidates[entry.index].weight > 0.0
+  }
+}
+
+// Lists the candidates that have a positive weight, with their chances in a sample of `size` sites.
+pub fn entries(candidates: [Candidate], size: Int) -> List<Entry> fails DrawError {
+  claim succeeds
+    == (1 <= size <= eligible_count(candidates) and every each in candidates { is_usable(each) })
+  claim if succeeds {
+    result.size == eligible_count(candidates) and are_drawn_from(result, candidates)
+  }
+
+  claim if succeeds { result.sum(entry => entry.length) == size * step }
+
+  var indexes = eligible_indexes(candidates)
+  if size < 1 { fail :size_below_one }
+  if size > indexes.size { fail :too_few_candidates(indexes.size) }
+
+  indexes.sort_by(index => -candidates[index].weight)
+  lengths = chances.share_out(indexes.map(index => candidates[index].weight), size)
+  List.filled_by(indexes.size, at => Entry { index: indexes[at], length: lengths[at] })
+}
+
+fn eligible_indexes(candidates: [Candidate]) -> List<Size> fails DrawError {
+  claim succeeds == every each in candidates { is_usable(each) }
+  claim if succeeds {
+    result.size == eligible_count(candidates)
+      and result.all_distinct(index => index)
+      and every index in result { index < candidates.size and candidates[index].weight > 0.0 }
+  }
+
+  var indexes = List<Size>()
+  for index, candidate in candidates {
+    if not (candidate.x.is_finite() and candidate.y.is_finite()) { fail :bad_coordinates(index) }
+    if not (candidate.weight.is_finite() and candidate.weight >= 0.0) { fail :bad_weight(index) }
+    if candidate.weight > 0.0 { indexes.push(index) }
+  }
+
+  indexes
+}

@@ -1,0 +1,73 @@
+import sitesample { Candidate, inclusion_chances }
+import ./maps { row }
+
+fn are_near(actual: [F64], expected: [F64]) -> Bool {
+  actual.size == expected.size
+    and List.filled_by(actual.size, at => actual[at].is_near(expected[at], 1e-13)).all(near => near)
+}
+
+// The textbook method: share out in proportion, cap what's over 1, and repeat with the rest.
+fn plain_chances(weights: [F64], size: Int) -> List<F64> {
+  var chances = List.filled(weights.size, 0.0)
+  loop {
+    var total = 0.0
+    for at, weight in weights {
+      if chances[at] < 1.0 { total += weight }
+    }
+
+    left = F64(size - chances.count(chance => chance >= 1.0))
+    for at, weight in weights {
+      if weight > 0.0 and chances[at] < 1.0 { chances[at] = left * weight / total }
+    }
+
+    if chances.all(chance => chance <= 1.0) { return chances }
+    chances = chances.map(chance => min(chance, 1.0))
+  }
+}
+
+test "chances are in proportion to the weights" {
+  expect inclusion_chances(row([1.0, 3.0, 0.0, 2.0, 2.0]), 2) == [0.25, 0.75, 0.0, 0.5, 0.5]
+}
+
+test "weights that are already chances stay as they are" {
+  expect are_near(inclusion_chances(row([0.1, 1.0, 0.6, 0.3]), 2), [0.1, 1.0, 0.6, 0.3])
+}
+
+test "capping one chance at 1 can push another over" {
+  expect inclusion_chances(row([1.0, 100.0, 1.0, 10.0]), 3) == [0.5, 1.0, 0.5, 1.0]
+}
+
+test "chances agree with the textbook method" (small: List<u8>) {
+  weights = small.first_items(30).map(weight => F64(weight))
+  for size in 1..=weights.count(weight => weight > 0.0) {
+    expect are_near(inclusion_chances(row(weights), size), plain_chances(weights, size))
+  }
+}
+
+test "huge and tiny weights keep their proportions" {
+  huge = F64.max_value()
+  tiny = F64.from_bits(1)
+  expect inclusion_chances(row([huge, huge, huge, huge]), 1) == [0.25, 0.25, 0.25, 0.25]
+  expect inclusion_chances(row([tiny, huge, 3.0 * tiny]), 2) == [0.25, 1.0, 0.75]
+}
+
+test "the lightest positive weight still has a chance" {
+  expect inclusion_chances(row([1e300, 1e-300]), 1) == [1.0 - F64.epsilon(), F64.epsilon()]
+}
+
+test "a bad weight is refused" {
+  bad = each(-1.0, F64.nan(), F64.infinity())
+  expect inclusion_chances(row([1.0, bad]), 1) fails :bad_weight(1)
+}
+
+test "a bad coordinate is refused, even with no weight" {
+  bad = each(F64.nan(), F64.infinity(), -F64.infinity())
+  candidate = each(Candidate { x: bad, y: 0.0 }, Candidate { x: 0.0, y: bad, weight: 0.0 })
+  expect inclusion_chances(row([1.0]) + [candidate], 1) fails :bad_coordinates(1)
+}
+
+test "an impossible size is refused" {
+  expect inclusion_chances(row([1.0]), each(0, -1)) fails :size_below_one
+  expect inclusion_chances(row([1.0, 0.0, 1.0]), 3) fails :too_few_candidates(2)
+  expect inclusion_chances([], 1) fails :too_few_candidates(0)
+}

@@ -1,6 +1,7 @@
 // Checks the caller's candidates, and lists those that can be chosen: the sampling frame.
 
 import ./chances { Length, step }
+import ./plane { Point }
 
 // A place that could be sampled. x and y are on a flat map, in the same unit. A candidate's chance
 // is in proportion to its weight, and one with a weight of 0 is never chosen.
@@ -25,8 +26,8 @@ DrawError is Shown {
   }
 }
 
-// A candidate that has a positive weight.
-pub data Entry { index: Size, length: Length }
+// A candidate that has a positive weight. Its point is on the rescaled map.
+pub data Entry { index: Size, point: Point, length: Length }
 
 pub spec fn is_usable(candidate: Candidate) -> Bool {
   candidate.x.is_finite()
@@ -62,7 +63,13 @@ pub fn entries(candidates: [Candidate], size: Int) -> List<Entry> fails DrawErro
 
   indexes.sort_by(index => -candidates[index].weight)
   lengths = chances.share_out(indexes.map(index => candidates[index].weight), size)
-  List.filled_by(indexes.size, at => Entry { index: indexes[at], length: lengths[at] })
+  points =
+    plane.rescaled(indexes.map(index => Point { x: candidates[index].x, y: candidates[index].y }))
+  List.filled_by(indexes.size, at => Entry {
+    index: indexes[at],
+    point: points[at],
+    length: lengths[at],
+  })
 }
 
 fn eligible_indexes(candidates: [Candidate]) -> List<Size> fails DrawError {

@@ -1,0 +1,34 @@
+// Points and boxes on a flat map.
+
+pub data Point { x: F64, y: F64 }
+
+// The smallest upright rectangle that holds some points.
+pub data Bounds { low: Point, high: Point }
+
+pub fn Bounds.around<T>(items: [T], point_of: fn(T) -> Point) -> Bounds {
+  require items.size > 0
+
+  var low = point_of(items[0]), high = point_of(items[0])
+  for item in items {
+    point = point_of(item)
+    low = Point { x: min(low.x, point.x), y: min(low.y, point.y) }
+    high = Point { x: max(high.x, point.x), y: max(high.y, point.y) }
+  }
+
+  Bounds { low, high }
+}
+
+pub fn Bounds.width(self) -> F64 { @high.x - @low.x }
+pub fn Bounds.height(self) -> F64 { @high.y - @low.y }
+
+// Enlarges or shrinks a map until its largest coordinate is near 2^500. There a squared distance
+// can't overflow, and is as far as it can be from underflowing. The factor is a power of two, so
+// distances that were equal stay equal.
+pub fn rescaled(points: [Point]) -> List<Point> {
+  claim result.size == points.size
+
+  var largest = 0.0
+  for point in points { largest = max(largest, max(point.x.abs(), point.y.abs())) }
+  (_, exponent) = largest.frexp()
+  points.map(point => Point { x: point.x.ldexp(500 - exponent), y: point.y.ldexp(500 - exponent) })
+}

@@ -3,13 +3,57 @@
 pub module
 
 import ./src/chances
-import ./src/frame
+import ./src/frame { Entry }
+import ./src/luck
+import ./src/quadrants
+import ./src/steps
 
 // A place that could be sampled: `Candidate { x, y, weight }`. The weight is 1 if it's left out.
 pub type Candidate = frame.Candidate
 
 // Why a sample can't be drawn.
 pub type DrawError = frame.DrawError
+
+// A random number, drawn evenly from 0 up to but not including 1.
+pub type Fraction = luck.Fraction
+
+// A chosen candidate. `index` is its position in the list of candidates, and `chance` is the chance
+// that it had of being a main site.
+pub data Site { index: Size, x: F64, y: F64, chance: F64 }
+
+pub type Sample { pub readonly sites: List<Site> }
+  claim @sites.all_distinct(site => site.index)
+
+// Draws `size` different sites, spread across the map, with the chances that `inclusion_chances`
+// gives. The same candidates and random numbers always give the same sample.
+pub fn draw(candidates: [Candidate], size: Int, next_random: fn() -> Fraction) -> Sample
+    fails DrawError {
+  claim succeeds
+    == (1 <= size <= frame.eligible_count(candidates)
+      and every each in candidates { frame.is_usable(each) })
+  claim if succeeds { result.sites.size == size }
+  claim if succeeds {
+    every site in result.sites { is_eligible(site, candidates) }
+  }
+
+  var line = frame.entries(candidates, size)
+  quadrants.line_up(edit line, next_random)
+  start = luck.pick(next_random(), chances.step)
+  Sample { sites: steps.choose(line, start, size).map(at => site_for(line[at], candidates)) }
+}
+
+// The site is one of the candidates, and that one's weight isn't zero.
+spec fn is_eligible(site: Site, candidates: [Candidate]) -> Bool {
+  candidates.get(site.index) is some(candidate)
+    and candidate.weight > 0.0
+    and identical(site.x, candidate.x)
+    and identical(site.y, candidate.y)
+}
+
+fn site_for(entry: Entry, candidates: [Candidate]) -> Site {
+  Candidate { x, y, .. } = candidates[entry.index]
+  Site { index: entry.index, x, y, chance: chances.chance(entry.length) }
+}
 
 // Returns each candidate's chance of being a main site in a sample of `size` sites. The chances are
 // in proportion to the weights and add up to `size`, except that none is more than 1.

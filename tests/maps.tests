@@ -1,7 +1,37 @@
-// Candidates that several test files use.
-import sitesample { Candidate }
+// Candidates and helpers that several test files use.
+import random
+import sitesample { Candidate, Sample, Site }
 
 // Candidates in a row, one for each weight.
 pub fn row(weights: [F64]) -> List<Candidate> {
   List.filled_by(weights.size, at => Candidate { x: F64(at), y: 0.0, weight: weights[at] })
+}
+
+pub fn grid(side: Int) -> List<Candidate> {
+  List.filled_by(side * side, at => Candidate { x: F64(at % side), y: F64(at / side) })
+}
+
+// A candidate with few possible values, so that generated ones often coincide or have no weight.
+pub data Crowded { x: Small, y: Small, weight: Small }
+pub type Small = Int where 0 <= it <= 4
+
+pub fn crowded(spots: [Crowded]) -> List<Candidate> {
+  spots.map(spot => Candidate { x: F64(spot.x), y: F64(spot.y), weight: F64(spot.weight.pow(3)) })
+}
+
+pub fn seeded(candidates: [Candidate], size: Int, seed: Int) -> Sample {
+  var rng = random.new(seed)
+  sitesample.draw(candidates, size, () => rng.float())
+}
+
+pub fn indexes(sites: [Site]) -> List<Size> { sites.map(site => site.index) }
+
+// Counts the sites in each square of this side that has any.
+pub fn counts_by_square(sites: [Site], side: F64) -> List<Int> {
+  var counts = Map<(u64, u64), Int>()
+  for site in sites {
+    counts.increment(((site.x / side).floor().bits(), (site.y / side).floor().bits()))
+  }
+
+  counts.values()
 }

@@ -1,0 +1,86 @@
+import sitesample { Candidate, draw, inclusion_chances }
+import ./maps { Crowded, counts_by_square, crowded, grid, indexes, row, seeded }
+
+test "a sample has the requested number of distinct sites, all with weight" (
+  spots: List<Crowded>,
+  seed: Int,
+) {
+  candidates = crowded(spots.first_items(30))
+  for size in 1..=candidates.count(candidate => candidate.weight > 0.0) {
+    sites = seeded(candidates, size, seed).sites
+    chances = inclusion_chances(candidates, size)
+    expect sites.size == size and Set.of(indexes(sites)).size == size
+    for site in sites {
+      Candidate { x, y, weight } = candidates[site.index]
+      expect weight > 0.0 and site.x == x and site.y == y and site.chance == chances[site.index]
+    }
+  }
+}
+
+test "candidates that all coincide still give distinct sites" (seed: Int) {
+  candidates = List.filled(50, Candidate { x: 3.0, y: 3.0 })
+  expect Set.of(indexes(seeded(candidates, 20, seed).sites)).size == 20
+}
+
+test "the most extreme random numbers still give a full sample" {
+  fraction = each(0.0, 1.0 - F64.epsilon() / 2.0)
+  sample = draw(row([0.0, 0.1, 0.1, 0.1, 0.1, 0.1, 0.1, 0.1, 0.0]), 3, () => fraction)
+  expect Set.of(indexes(sample.sites)).size == 3
+  expect sample.sites.all(site => 1 <= site.index <= 7)
+}
+
+test "the most extreme coordinates still spread the sites" (seed: Int) {
+  unit = each(F64.from_bits(1), F64.max_value() / 2.0)
+  candidates = grid(4).map(each => Candidate { x: (each.x - 2.0) * unit, y: (each.y - 2.0) * unit })
+  sites = seeded(candidates, 4, seed).sites
+  expect sites.map(site => (site.x < 0.0, site.y < 0.0)).sorted()
+    == [(false, false), (false, true), (true, false), (true, true)]
+}
+
+test "each site is drawn as often as its weight prescribes" {
+  weights = [1.0, 2.0, 0.0, 50.0, 4.0, 1.0, 3.0, 8.0, 1.0]
+  expected = [0.1, 0.2, 0.0, 1.0, 0.4, 0.1, 0.3, 0.8, 0.1]
+  candidates =
+    List.filled_by(9, at => Candidate { x: F64(at % 3), y: F64(at % 2), weight: weights[at] })
+  draws = 10_000
+  var counts = [0; 9]
+  for seed in 0..draws {
+    for site in seeded(candidates, 3, seed).sites { counts[site.index] += 1 }
+  }
+
+  for at, chance in expected {
+    deviation = (chance * (1.0 - chance) / F64(draws)).sqrt()
+    expect (F64(counts[at]) / F64(draws)).is_near(chance, 4.0 * deviation)
+  }
+}
+
+test "equal quadrants get equal numbers of sites" (seed: Int) {
+  sites = seeded(grid(16), 16, seed).sites
+  expect counts_by_square(sites, 8.0) == List.filled(4, 4)
+  expect counts_by_square(sites, 4.0) == List.filled(16, 1)
+}
+
+test "each quadrant gets its expected number of sites, rounded up or down" (
+  weights: [u8; 64],
+  size: u8,
+  seed: Int,
+) {
+  cells = grid(8)
+  candidates = List.filled_by(64, at => Candidate { ..cells[at], weight: F64(weights[at]) + 1.0 })
+  chances = inclusion_chances(candidates, 1 + size % 64)
+  chosen = indexes(seeded(candidates, 1 + size % 64, seed).sites)
+  for side in [1, 2, 4] {
+    var surplus = [0.0; 64]
+    for at, chance in chances {
+      surplus[at / 8 / side * 8 + at % 8 / side] += F64(Int(chosen.has(at))) - chance
+    }
+
+    expect surplus.all(excess => excess.abs() < 1.0)
+  }
+}
+
+test "a draw refuses what has no sample" {
+  expect seeded(row([1.0, 0.0]), 2, 1) fails :too_few_candidates(1)
+  expect seeded(row([1.0]), 0, 1) fails :size_below_one
+  expect seeded(row([1.0, -1.0]), 1, 1) fails :bad_weight(1)
+}

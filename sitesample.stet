@@ -6,6 +6,7 @@ import ./src/chances
 import ./src/frame { Entry }
 import ./src/luck
 import ./src/quadrants
+import ./src/spread
 import ./src/steps
 
 // A place that could be sampled: `Candidate { x, y, weight }`. The weight is 1 if it's left out.
@@ -21,6 +22,7 @@ pub type Fraction = luck.Fraction
 // that it had of being a main site.
 pub data Site { index: Size, x: F64, y: F64, chance: F64 }
 
+// The sites are in visiting order: the first few, however many, are themselves well spread.
 pub type Sample { pub readonly sites: List<Site> }
   claim @sites.all_distinct(site => site.index)
 
@@ -39,7 +41,8 @@ pub fn draw(candidates: [Candidate], size: Int, next_random: fn() -> Fraction) -
   var line = frame.entries(candidates, size)
   quadrants.line_up(edit line, next_random)
   start = luck.pick(next_random(), chances.step)
-  Sample { sites: steps.choose(line, start, size).map(at => site_for(line[at], candidates)) }
+  places = spread.visiting_order(steps.choose(line, start, size), next_random())
+  Sample { sites: places.map(at => site_for(line[at], candidates)) }
 }
 
 // The site is one of the candidates, and that one's weight isn't zero.

@@ -84,3 +84,9 @@ test "a draw refuses what has no sample" {
   expect seeded(row([1.0]), 0, 1) fails :size_below_one
   expect seeded(row([1.0, -1.0]), 1, 1) fails :bad_weight(1)
 }
+
+test "the first sites to visit are in different quadrants" (seed: Int) {
+  sites = seeded(grid(16), 64, seed).sites
+  expect counts_by_square(sites[..4], 8.0) == List.filled(4, 1)
+  expect counts_by_square(sites[..16], 4.0) == List.filled(16, 1)
+}

@@ -1,0 +1,41 @@
+// Orders a run of sites so that the first few, however many, are spread along the whole line.
+
+import ./luck { Fraction }
+
+// Reorders places on the line, which are given in ascending order. `turn` chooses the one that
+// comes first, so that each is as likely as the others to be early or late.
+pub fn visiting_order(places: [Size], turn: Fraction) -> List<Size> {
+  require places.size > 0
+  claim is_permutation(result, places)
+
+  var turned = copy places
+  turned.rotate_left(luck.pick(turn, places.size))
+  by_halving(turned)
+}
+
+// Takes from the two halves in turn, each of which is in this order itself. That's the reverse
+// hierarchical order, but it stays even when the count isn't a power of two.
+fn by_halving(places: [Size]) -> List<Size> {
+  claim is_permutation(result, places)
+  decreases places.size
+
+  if places.size <= 2 { return copy places }
+
+  middle = places.size.ceil_div(2)
+  interleaved(by_halving(places[..middle]), by_halving(places[middle..]))
+}
+
+fn interleaved(first: [Size], second: [Size]) -> List<Size> {
+  require second.size <= first.size
+  claim is_permutation(result, first + second)
+
+  var places = List<Size>()
+  for at, place in first {
+    invariant is_permutation(places, first[..at] + second[..min(at, second.size)])
+
+    places.push(place)
+    if at < second.size { places.push(second[at]) }
+  }
+
+  places
+}

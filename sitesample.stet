@@ -6,7 +6,6 @@ import ./src/chances
 import ./src/frame { Entry }
 import ./src/luck
 import ./src/quadrants
-import ./src/spread
 import ./src/steps
 
 // A place that could be sampled: `Candidate { x, y, weight }`. The weight is 1 if it's left out.
@@ -22,27 +21,45 @@ pub type Fraction = luck.Fraction
 // that it had of being a main site.
 pub data Site { index: Size, x: F64, y: F64, chance: F64 }
 
-// The sites are in visiting order: the first few, however many, are themselves well spread.
-pub type Sample { pub readonly sites: List<Site> }
-  claim @sites.all_distinct(site => site.index)
+pub type Sample {
+  // The sites to visit, in order. The first few, however many, are themselves well spread.
+  pub readonly sites: List<Site>,
+  // The reserves, in the order to use them. The first ones go in the gaps between the main sites.
+  pub readonly reserves: List<Site>,
+}
+  claim (@sites + @reserves).all_distinct(site => site.index)
 
-// Draws `size` different sites, spread across the map, with the chances that `inclusion_chances`
-// gives. The same candidates and random numbers always give the same sample.
-pub fn draw(candidates: [Candidate], size: Int, next_random: fn() -> Fraction) -> Sample
-    fails DrawError {
+// Draws `size` main sites, spread across the map with the chances that `inclusion_chances` gives,
+// and `reserves` more. The same candidates and random numbers always give the same sample, and
+// asking for more reserves only adds to the end of their list.
+pub fn draw(
+  candidates: [Candidate],
+  size: Int,
+  reserves: Int,
+  next_random: fn() -> Fraction,
+) -> Sample fails DrawError {
   claim succeeds
-    == (1 <= size <= frame.eligible_count(candidates)
+    == (size >= 1
+      and reserves >= 0
+      and size + reserves <= frame.eligible_count(candidates)
       and every each in candidates { frame.is_usable(each) })
-  claim if succeeds { result.sites.size == size }
   claim if succeeds {
-    every site in result.sites { is_eligible(site, candidates) }
+    result.sites.size == size and result.reserves.size == reserves
+  }
+
+  claim if succeeds {
+    every site in result.sites + result.reserves { is_eligible(site, candidates) }
   }
 
   var line = frame.entries(candidates, size)
+  if reserves < 0 { fail :negative_reserves }
+  if reserves > line.size - size { fail :too_few_candidates(line.size) }
+
   quadrants.line_up(edit line, next_random)
   start = luck.pick(next_random(), chances.step)
-  places = spread.visiting_order(steps.choose(line, start, size), next_random())
-  Sample { sites: places.map(at => site_for(line[at], candidates)) }
+  places = steps.choose(line, start, next_random(), size, reserves)
+  chosen = places.map(at => site_for(line[at], candidates))
+  Sample { sites: chosen[..size], reserves: chosen[size..] }
 }
 
 // The site is one of the candidates, and that one's weight isn't zero.

@@ -12,6 +12,7 @@ pub type DrawError =
   | bad_coordinates(Size)
   | bad_weight(Size)
   | size_below_one
+  | negative_reserves
   | too_few_candidates(Size)  // This holds the number that have a positive weight.
 
 DrawError is Shown {
@@ -20,6 +21,7 @@ DrawError is Shown {
       :bad_coordinates(index) => "the candidate at index {index} has a coordinate that isn't finite"
       :bad_weight(index) => "the candidate at index {index} has a negative or non-finite weight"
       :size_below_one => "a sample needs at least one site"
+      :negative_reserves => "the number of reserves is negative"
       :too_few_candidates(count) =>
         "more sites were requested than the {count} that have a positive weight"
     }

@@ -13,6 +13,26 @@ pub fn visiting_order(places: [Size], turn: Fraction) -> List<Size> {
   by_halving(turned)
 }
 
+// Returns the first `count` places, after each round of them has been put in visiting order. They
+// come sorted by round, and in ascending order within one.
+pub fn by_rounds(places: [Size], rounds: [Size], turn: Fraction, count: Size) -> List<Size> {
+  require count <= places.size
+  claim result.size == count and every at in result { places.has(at) }
+  claim if places.all_distinct(at => at) { result.all_distinct(at => at) }
+
+  var order = List<Size>()
+  while order.size < count {
+    invariant order.size <= places.size and is_permutation(order, places[..order.size])
+
+    rest = places[order.size..]
+    round_size = rest.find_where(at => rounds[at] != rounds[rest[0]]) else rest.size
+    order.append(visiting_order(rest[..round_size], turn))
+  }
+
+  order.truncate(count)
+  order
+}
+
 // Takes from the two halves in turn, each of which is in this order itself. That's the reverse
 // hierarchical order, but it stays even when the count isn't a power of two.
 fn by_halving(places: [Size]) -> List<Size> {

@@ -24,7 +24,7 @@ test "candidates that all coincide still give distinct sites" (seed: Int) {
 
 test "the most extreme random numbers still give a full sample" {
   fraction = each(0.0, 1.0 - F64.epsilon() / 2.0)
-  sample = draw(row([0.0, 0.1, 0.1, 0.1, 0.1, 0.1, 0.1, 0.1, 0.0]), 3, () => fraction)
+  sample = draw(row([0.0, 0.1, 0.1, 0.1, 0.1, 0.1, 0.1, 0.1, 0.0]), 3, 0, () => fraction)
   expect Set.of(indexes(sample.sites)).size == 3
   expect sample.sites.all(site => 1 <= site.index <= 7)
 }

@@ -19,9 +19,9 @@ pub fn crowded(spots: [Crowded]) -> List<Candidate> {
   spots.map(spot => Candidate { x: F64(spot.x), y: F64(spot.y), weight: F64(spot.weight.pow(3)) })
 }
 
-pub fn seeded(candidates: [Candidate], size: Int, seed: Int) -> Sample {
+pub fn seeded(candidates: [Candidate], size: Int, seed: Int, reserves: Int = 0) -> Sample {
   var rng = random.new(seed)
-  sitesample.draw(candidates, size, () => rng.float())
+  sitesample.draw(candidates, size, reserves, () => rng.float())
 }
 
 pub fn indexes(sites: [Site]) -> List<Size> { sites.map(site => site.index) }

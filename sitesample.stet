@@ -24,10 +24,26 @@ pub data Site { index: Size, x: F64, y: F64, chance: F64 }
 pub type Sample {
   // The sites to visit, in order. The first few, however many, are themselves well spread.
   pub readonly sites: List<Site>,
-  // The reserves, in the order to use them. The first ones go in the gaps between the main sites.
+  // The unused reserves, in the order to use them. The first ones go in the gaps between the main
+  // sites.
   pub readonly reserves: List<Site>,
+  // The sites that have been replaced, earliest first.
+  pub readonly inaccessible: List<Site> = [],
 }
-  claim (@sites + @reserves).all_distinct(site => site.index)
+  // No site is listed twice, so one that was inaccessible never comes back.
+  claim (@sites + @reserves + @inaccessible).all_distinct(site => site.index)
+
+// Why a site can't be replaced.
+pub type ReplaceError = not_in_sample(Int) | no_reserves_left
+
+ReplaceError is Shown {
+  fn text(self) -> Text {
+    match self {
+      :not_in_sample(index) => "the candidate at index {index} isn't one of the sites to visit"
+      :no_reserves_left => "there are no reserves left"
+    }
+  }
+}
 
 // Draws `size` main sites, spread across the map with the chances that `inclusion_chances` gives,
 // and `reserves` more. The same candidates and random numbers always give the same sample, and
@@ -60,6 +76,34 @@ pub fn draw(
   places = steps.choose(line, start, next_random(), size, reserves)
   chosen = places.map(at => site_for(line[at], candidates))
   Sample { sites: chosen[..size], reserves: chosen[size..] }
+}
+
+// Replaces an inaccessible site, given by its candidate's index, with the next unused reserve, and
+// returns that. It takes the same place in the visiting order, and can be replaced in its turn.
+pub fn Sample.replace(edit self, index: Int) -> Site fails ReplaceError {
+  spec before = old self
+
+  claim succeeds == (before.sites.any(site => site.index == index) and before.reserves.size > 0)
+  claim if fails { identical(self, before) }
+  claim if succeeds { identical([result] + @reserves, before.reserves) }
+  claim @sites.size == before.sites.size
+  claim if succeeds {
+    every at, site in before.sites {
+      if site.index == index {
+        identical(@sites[at], result) and identical(@inaccessible, before.inaccessible + [site])
+      } else {
+        identical(@sites[at], site)
+      }
+    }
+  }
+
+  at = @sites.find_where(site => site.index == index) else fail :not_in_sample(index)
+  if @reserves.is_empty() { fail :no_reserves_left }
+
+  reserve = @reserves.remove(0)
+  @inaccessible.push(@sites[at])
+  @sites[at] = reserve
+  reserve
 }
 
 // The site is one of the candidates, and that one's weight isn't zero.

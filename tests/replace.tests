@@ -1,0 +1,34 @@
+import ./maps { grid, indexes, seeded }
+
+test "an inaccessible site gives its place to the next reserve" {
+  drawn = seeded(grid(8), 3, 1, 2)
+  var sample = copy drawn
+  expect sample.replace(drawn.sites[1].index) == drawn.reserves[0]
+  expect sample.sites == [drawn.sites[0], drawn.reserves[0], drawn.sites[2]]
+  expect sample.reserves == [drawn.reserves[1]]
+  expect sample.inaccessible == [drawn.sites[1]]
+}
+
+test "a replacement can be replaced, until the reserves run out" {
+  drawn = seeded(grid(8), 1, 1, 2)
+  var sample = copy drawn
+  for reserve in drawn.reserves { expect sample.replace(sample.sites[0].index) == reserve }
+  expect sample.replace(sample.sites[0].index) fails :no_reserves_left
+  expect sample.sites == [drawn.reserves[1]]
+  expect sample.inaccessible == [drawn.sites[0], drawn.reserves[0]]
+}
+
+test "reporting a site twice doesn't use a second reserve" {
+  var sample = seeded(grid(8), 3, 1, 2)
+  flooded = sample.sites[0].index
+  _ = sample.replace(flooded)
+  expect sample.replace(flooded) fails :not_in_sample(_)
+  expect sample.reserves.size == 1
+}
+
+test "only a site that's to be visited can be replaced" {
+  drawn = seeded(grid(8), 3, 1, 2)
+  var sample = copy drawn
+  expect sample.replace(each(-1, 64, drawn.reserves[0].index)) fails :not_in_sample(_)
+  expect indexes(sample.sites + sample.reserves) == indexes(drawn.sites + drawn.reserves)
+}

@@ -1,0 +1,22 @@
+import random
+
+fn plain_nearest(points: [(Int, Int)], x: Int, y: Int) -> List<Size> {
+  distances = points.map(((across, up)) => (across - x).pow(2) + (up - y).pow(2))
+  var indexes = List<Size>()
+  for index, distance in distances {
+    if distance == distances.min() { indexes.push(index) }
+  }
+
+  indexes
+}
+
+test "the tree finds every nearest point, as measuring them all does" (count: u8, seed: Int) {
+  side = each(3, 12, 1000)  // A small map has many ties.
+  var rng = random.new(seed)
+  points = List.filled_by(count, _ => (rng.below(side), rng.below(side)))
+  tree = Tree(points.map(((x, y)) => Point { x: F64(x), y: F64(y) }))
+  for _ in 0..10 {
+    (x, y) = (rng.between(-2, side + 1), rng.between(-2, side + 1))
+    expect tree.nearest(Point { x: F64(x), y: F64(y) }).sorted() == plain_nearest(points, x, y)
+  }
+}

@@ -2,6 +2,7 @@
 
 pub module
 
+import ./src/balance
 import ./src/chances
 import ./src/frame { Entry }
 import ./src/luck
@@ -29,6 +30,9 @@ pub type Sample {
   pub readonly reserves: List<Site>,
   // The sites that have been replaced, earliest first.
   pub readonly inaccessible: List<Site> = [],
+
+  // The candidates that have weight, which the score is measured against.
+  line: List<Entry>,
 }
   // No site is listed twice, so one that was inaccessible never comes back.
   claim (@sites + @reserves + @inaccessible).all_distinct(site => site.index)
@@ -75,7 +79,7 @@ pub fn draw(
   start = luck.pick(next_random(), chances.step)
   places = steps.choose(line, start, next_random(), size, reserves)
   chosen = places.map(at => site_for(line[at], candidates))
-  Sample { sites: chosen[..size], reserves: chosen[size..] }
+  Sample { sites: chosen[..size], reserves: chosen[size..], line }
 }
 
 // Replaces an inaccessible site, given by its candidate's index, with the next unused reserve, and
@@ -105,6 +109,10 @@ pub fn Sample.replace(edit self, index: Int) -> Site fails ReplaceError {
   @sites[at] = reserve
   reserve
 }
+
+// Scores how evenly the current sites represent the candidates. 0 is perfect, and lower is better.
+// Each call goes through all the candidates.
+pub fn Sample.score(self) -> F64 { balance.score(@line, Set.of(@sites.map(site => site.index))) }
 
 // The site is one of the candidates, and that one's weight isn't zero.
 spec fn is_eligible(site: Site, candidates: [Candidate]) -> Bool {

@@ -17,6 +17,7 @@ pub fn visiting_order(places: [Size], turn: Fraction) -> List<Size> {
 // come sorted by round, and in ascending order within one.
 pub fn by_rounds(places: [Size], rounds: [Size], turn: Fraction, count: Size) -> List<Size> {
   require count <= places.size
+  proved require every at in places { at < rounds.size }
   claim result.size == count and every at in result { places.has(at) }
   claim if places.all_distinct(at => at) { result.all_distinct(at => at) }
 

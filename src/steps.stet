@@ -29,7 +29,7 @@ pub fn choose(
   size: Size,
   reserves: Size,
 ) -> List<Size> {
-  require size + reserves <= line.size
+  require size >= 1, size + reserves <= line.size
   proved require line.sum(entry => entry.length) == size * step
   claim result.size == size + reserves and result.all_distinct(at => at)
   claim every at in result { at < line.size }

@@ -1,0 +1,36 @@
+// What's proved about a whole survey, which takes several calls.
+
+import ./sitesample { Candidate, Fraction, Sample }
+
+// Draws a sample from any random numbers, and then takes any reports of inaccessible sites, even
+// mistaken ones. The crew still has a full list of different sites, none of them with zero weight.
+pub fn survey(
+  candidates: [Candidate],
+  size: Int,
+  reserves: Int,
+  numbers: [Fraction],
+  reports: [Int],
+) -> Sample {
+  claim if succeeds {
+    result.sites.size == size
+      and result.sites.all_distinct(site => site.index)
+      and every site in result.sites { candidates[site.index].weight > 0.0 }
+  }
+
+  var used = 0
+  var sample = sitesample.draw(candidates, size, reserves, () => {
+    used += 1
+    numbers[used - 1]
+  })
+
+  for index in reports {
+    invariant sample.sites.size == size
+    invariant every site in sample.sites + sample.reserves {
+      site.index < candidates.size and candidates[site.index].weight > 0.0
+    }
+
+    _ = sample.replace(index) catch _ { continue }
+  }
+
+  sample
+}

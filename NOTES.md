@@ -13,3 +13,12 @@
 5. An inaccessible site is replaced by the next unused reserve, and the rest of my sample stays put.
 6. The score tells me truly how evenly my current sites represent the candidates.
 7. The same candidates and random numbers give me the same sample.
+
+## Other rules
+- Chances are whole multiples of 2^-52. A positive weight gets at least that, however small it is, so equal weights can differ in the last digits of their chances.
+- A candidate with zero weight affects neither the quadrants nor the score, but its coordinates still have to be finite.
+- Each quadrant is trimmed to the square around its own candidates, from their lowest x and y, before it's divided. Candidates that coincide are put in a random order.
+- The next reserve is the next in the list, wherever it is, and not the nearest to the site that it replaces.
+- A reserve's `chance` is the one that it had of being a main site. Chances aren't adjusted after a replacement, and the score goes on using the original ones.
+- In the score, a candidate that's equally near several sites is shared equally among them. Distances tie only if they're exactly equal as floats.
+- Reordering the candidates can change which sample a seed gives, but not the chances.

@@ -1,2 +1,66 @@
 # sitesample
-Chooses field sites that are spread across a map, each with a prescribed chance of being chosen.
+A Stet package that chooses field sites at random, spread across a map without clumping, each with the chance that you prescribe. It gives you main sites in a visiting order, reserves for those that turn out to be inaccessible, and a score for how evenly the sites represent the candidates.
+
+It divides the map into nested quadrants, shuffles them at every level, and samples at even steps along the resulting line. This is a form of Stevens and Olsen's generalized random tessellation stratified (GRTS) design.
+
+## Using it
+Add this folder to your project with `stet add PATH field/sitesample`, and then:
+
+```stet
+import field/sitesample { Candidate }
+import random
+
+fn main() {
+  // A 20 by 20 grid of plots. Those in the east are twice as likely to be chosen.
+  candidates = List.filled_by(400, at => {
+    Candidate { x: F64(at % 20), y: F64(at / 20), weight: if at % 20 < 10 { 1.0 } else { 2.0 } }
+  })
+
+  var rng = random.new(2027)  // Use a fresh seed for each survey, and keep it.
+  var sample = sitesample.draw(candidates, size: 12, reserves: 4, () => rng.float())
+  for site in sample.sites { Console.print("Visit plot {site.index} at {site.x}, {site.y}") }
+
+  flooded = sample.sites[3]
+  replacement = sample.replace(flooded.index)
+  Console.print("Plot {replacement.index} replaces plot {flooded.index}")
+  Console.print("Score: {sample.score().to_fixed(3)}")
+}
+```
+
+demo/main.stet plans a survey of a lake, and prints its map.
+
+| Name | What it is |
+|-|-|
+| `Candidate { x, y, weight }` | A place that could be sampled. The weight is relative, and is 1 if you leave it out. Use flat coordinates in one unit, so project latitudes and longitudes first. |
+| `draw(candidates, size, reserves, next_random)` | Draws a `Sample`. `next_random` returns uniform random numbers, at least 0 and less than 1. |
+| `sample.sites` | The sites to visit, in order. If you stop early, those that you've visited are still well spread. |
+| `sample.reserves` | The unused reserves, in order. They fill the gaps between the main sites. |
+| `Site { index, x, y, chance }` | A chosen candidate, with its position in your list and the chance that it had of being a main site. |
+| `sample.replace(index)` | Puts the next unused reserve in the place of that candidate, and returns it. The old site moves to `sample.inaccessible`. |
+| `sample.score()` | How evenly the current sites represent the candidates. Lower is better. |
+| `inclusion_chances(candidates, size)` | Each candidate's chance of being a main site, without drawing. |
+
+**Chances** are in proportion to the weights, and add up to `size`. A site whose chance would pass 1 is always chosen, and the others share the rest. Reserves don't affect them.
+
+**To pick a survey up later,** draw again with the same candidates, size and seed, and repeat your replacements in order. If you've run out of reserves, ask for more: the main sites and the earlier reserves stay the same.
+
+**The score** gives each candidate's chance to its nearest site, and is the mean squared difference between what a site collects and 1. So 0 is perfect. On evenly scattered candidates, expect about 0.13, where a simple random sample gets about 0.3.
+
+**Failures.** `draw` and `inclusion_chances` fail with a `DrawError` for a coordinate or weight that isn't finite, a negative weight, a size below 1, negative reserves, or more sites and reserves than there are candidates with weight. `replace` fails with a `ReplaceError` if that candidate isn't one of the sites to visit, or no reserves are left. A random number outside its range panics.
+
+**Speed.** With a million candidates, a draw takes under a second, and so does a score.
+
+## What's proved
+These hold for any random numbers, in every call that returns.
+- A draw is refused for just the reasons above. Otherwise it has exactly the requested numbers of sites and reserves, all different candidates, even if their coordinates coincide.
+- No site or reserve has zero weight, and each has its candidate's coordinates.
+- An inaccessible site is replaced by the next unused reserve, and never comes back. The other sites keep their places, and the other reserves their order. A replacement is refused for just the reasons above, and then changes nothing.
+- After any series of replacements, there's still the requested number of different sites, none with zero weight (proved.stet).
+- The candidates' stretches of the line add up to exactly `size` steps, none is longer than a step, and an even step lands on each place that's picked for a main site.
+
+## What's only tested
+- That the chances follow the weights (against the textbook method), and that sites are drawn that often (over thousands of draws).
+- That each quadrant gets its share, and that coverage stays even if you stop early or add reserves.
+- The score, against its definition.
+- That a seed gives the same sample again, and that more reserves leave the earlier sites alone.
+- That valid input causes no panic or endless loop, including extreme coordinates and weights, and a million candidates.

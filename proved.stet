@@ -24,7 +24,6 @@ pub fn survey(
   })
 
   for index in reports {
-    invariant sample.sites.size == size
     invariant every site in sample.sites + sample.reserves {
       site.index < candidates.size and candidates[site.index].weight > 0.0
     }

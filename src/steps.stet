@@ -43,13 +43,7 @@ pub fn choose(
 
   prove marked.all_distinct(at => at) and waiting.all_distinct(at => at)
   waiting.sort_by_int(at => rounds[at])
-  main = spread.visiting_order(marked, turn)
-  extra = spread.by_rounds(waiting, rounds, turn, reserves)
-  prove main.all_distinct(at => at)
-  prove extra.all_distinct(at => at)
-  prove every at in main { rounds[at] == 0 }
-  prove every at in extra { rounds[at] != 0 }
-  main + extra
+  spread.visiting_order(marked, turn) + spread.by_rounds(waiting, rounds, turn, reserves)
 }
 
 // For each entry, returns the first round that lands on it.

@@ -6,6 +6,7 @@ pub type Fraction = F64 where 0.0 <= it < 1.0
 pub fn pick(fraction: Fraction, count: Size) -> Size {
   require count >= 1
   claim result < count
+  claim F64(result) == (fraction * F64(count)).floor()
 
   (fraction * F64(count)).to_int(0, count - 1) else panic("a fraction of a count is below it")
 }

@@ -1,4 +1,4 @@
-import sitesample { Candidate, draw, inclusion_chances }
+import sitesample { Candidate, Fraction, draw, inclusion_chances }
 import ./maps { Crowded, counts_by_square, crowded, grid, indexes, row, seeded }
 
 test "a sample has the requested number of distinct sites, all with weight" (
@@ -52,6 +52,34 @@ test "each site is drawn as often as its weight prescribes" {
     deviation = (chance * (1.0 - chance) / F64(draws)).sqrt()
     expect (F64(counts[at]) / F64(draws)).is_near(chance, 4.0 * deviation)
   }
+}
+
+test "a site with a small chance is drawn that rarely" {
+  candidates = row([1.0, 999.0])
+  var count = 0
+  for seed in 0..100_000 {
+    count += Int(seeded(candidates, 1, seed).sites[0].index == 0)
+  }
+
+  expect 60 <= count <= 140  // It should be 100, with a standard deviation of 10.
+}
+
+// Draws one of two candidates in a row. The shuffle leaves them in order, and the mark is at
+// `start`.
+fn marked_of_two(weights: [F64], start: Fraction) -> Size {
+  var numbers: List<Fraction> = [0.99, 0.99, 0.99, start, 0.0]
+  draw(row(weights), 1, 0, () => numbers.remove(0)).sites[0].index
+}
+
+// No number of draws could measure the smallest of these, so this finds where the outcome changes.
+test "a chance of any size is met by exactly that share of the starts" {
+  light = each(0.7, 1e-3, 1e-6, 1e-9, 1e-12, 1e-15, 1e-300)
+  weights = each([light, 1.0], [1.0, light])
+  chance = inclusion_chances(row(weights), 1)[0]
+  expect marked_of_two(weights, 0.0) == 0
+  expect marked_of_two(weights, chance.nextafter(0.0)) == 0
+  expect marked_of_two(weights, chance) == 1
+  expect marked_of_two(weights, F64(1).nextafter(0.0)) == 1
 }
 
 test "equal quadrants get equal numbers of sites" (seed: Int) {

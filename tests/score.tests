@@ -44,6 +44,45 @@ test "the map's unit changes neither the sites nor the score" (seed: Int) {
   expect indexes(scaled.sites) == indexes(plain.sites) and scaled.score() == plain.score()
 }
 
+// Places a map of small whole numbers somewhere on a projected grid, in meters.
+fn placed(candidates: [Candidate], x: F64, y: F64, spacing: F64) -> List<Candidate> {
+  candidates.map(each => Candidate { ..each, x: x + each.x * spacing, y: y + each.y * spacing })
+}
+
+test "where the map lies changes neither the sites nor the score" (seed: Int) {
+  (x, y) = (each(-500_000.0, -90.0, 0.0, 500_000.0), each(-4_000_000.0, -90.0, 0.0, 4_000_000.0))
+  candidates = placed(grid(6), x, y, 30.0)
+  plain = seeded(grid(6), 5, seed)
+  moved = seeded(candidates, 5, seed)
+  expect indexes(moved.sites) == indexes(plain.sites) and moved.score() == plain.score()
+  expect moved.score().is_near(plain_score(candidates, indexes(moved.sites)), 1e-12)
+}
+
+test "a transect along an axis is scored by its definition, in each direction" (seed: Int) {
+  (east, north) = each((0.0, 1.0), (0.0, -1.0), (1.0, 0.0), (-1.0, 0.0))
+  candidates =
+    List.filled_by(100, at => Candidate { x: east * 1e4 * F64(at), y: north * 1e4 * F64(at) })
+  sample = seeded(candidates, 7, seed)
+  expect sample.score().is_near(plain_score(candidates, indexes(sample.sites)), 1e-12)
+}
+
+test "a distant outlier doesn't blur the score of the other sites" (seed: Int) {
+  far = each(-1e150, 1e150)
+  candidates = placed(grid(6), 0.0, 0.0, 1e-100) + [Candidate { x: far, y: far }]
+  sample = seeded(candidates, 5, seed)
+  expect sample.score().is_near(plain_score(candidates, indexes(sample.sites)), 1e-12)
+}
+
+test "a candidate with no weight affects neither the sites nor the score" (seed: Int) {
+  unused =
+    each(Candidate { x: 2.5, y: 2.5, weight: 0.0 }, Candidate { x: -1e308, y: 9.0, weight: 0.0 })
+  candidates = placed(grid(6), 0.0, 0.0, F64(2).powi(-200))
+  plain = seeded(candidates, 5, seed, 9)
+  padded = seeded(candidates + [unused], 5, seed, 9)
+  expect padded.sites == plain.sites and padded.reserves == plain.reserves
+  expect padded.score() == plain.score()
+}
+
 test "samples are much more even than simple random ones" {
   var rng = random.new(1)
   candidates = List.filled_by(400, _ => Candidate { x: rng.float(), y: rng.float() })

@@ -130,6 +130,23 @@ fn site_for(entry: Entry, candidates: [Candidate]) -> Site {
 // Returns each candidate's chance of being a main site in a sample of `size` sites. The chances are
 // in proportion to the weights and add up to `size`, except that none is more than 1.
 pub fn inclusion_chances(candidates: [Candidate], size: Int) -> List<F64> fails DrawError {
+  claim succeeds
+    == (1 <= size <= frame.eligible_count(candidates)
+      and every each in candidates { frame.is_usable(each) })
+  claim if succeeds { result.size == candidates.size }
+  claim if succeeds {
+    every index, chance in result {
+      0.0 <= chance <= 1.0 and (chance > 0.0) == (candidates[index].weight > 0.0)
+    }
+  }
+
+  // These are the chances of the entries, whose lengths add up to exactly `size` steps.
+  claim if succeeds {
+    every entry in frame.entries(candidates, size) {
+      identical(result[entry.index], chances.chance(entry.length))
+    }
+  }
+
   var by_index = List.filled(candidates.size, 0.0)
   for entry in frame.entries(candidates, size) {
     by_index[entry.index] = chances.chance(entry.length)

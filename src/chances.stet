@@ -9,7 +9,13 @@ pub const step = 1 << step_bits
 // No length is longer than a step, so no site can be chosen twice.
 pub type Length = Int where 1 <= it <= step
 
-pub fn chance(length: Length) -> F64 { F64(length) / F64(step) }
+pub fn chance(length: Length) -> F64 {
+  claim 0.0 < result <= 1.0
+  claim (result == 1.0) == (length == step)
+  claim (result * F64(step)).is_near(F64(length), F64(length) * 1e-15)
+
+  F64(length) / F64(step)
+}
 
 // Divides a line of `size` steps in proportion to the weights, which are positive and come heaviest
 // first. In that order, whatever a capped weight can't take is passed on to the lighter ones, and

@@ -57,6 +57,14 @@ pub fn entries(candidates: [Candidate], size: Int) -> List<Entry> fails DrawErro
     result.size == eligible_count(candidates) and are_drawn_from(result, candidates)
   }
 
+  claim if succeeds {
+    every index, candidate in candidates {
+      if candidate.weight > 0.0 {
+        any entry in result { entry.index == index }
+      }
+    }
+  }
+
   claim if succeeds { result.sum(entry => entry.length) == size * step }
 
   var indexes = eligible_indexes(candidates)
@@ -80,6 +88,12 @@ fn eligible_indexes(candidates: [Candidate]) -> List<Size> fails DrawError {
     result.size == eligible_count(candidates)
       and result.all_distinct(index => index)
       and every index in result { index < candidates.size and candidates[index].weight > 0.0 }
+  }
+
+  claim if succeeds {
+    every index, candidate in candidates {
+      if candidate.weight > 0.0 { result.has(index) }
+    }
   }
 
   var indexes = List<Size>()

@@ -1,3 +1,4 @@
+import random
 import sitesample { Candidate, inclusion_chances }
 import ./maps { row }
 
@@ -42,6 +43,21 @@ test "chances agree with the textbook method" (small: List<u8>) {
   for size in 1..=weights.count(weight => weight > 0.0) {
     expect are_near(inclusion_chances(row(weights), size), plain_chances(weights, size))
   }
+}
+
+test "small chances keep their proportions among many candidates, and all add up exactly" {
+  size = each(1, 50, 5000)
+  var rng = random.new(size)
+  weights = List.filled_by(10_000, _ => F64(10).pow(-6.0 * rng.float()))
+  chances = inclusion_chances(row(weights), size)
+  for at, expected in plain_chances(weights, size) {
+    expect chances[at].is_near(expected, expected * 1e-12 + 2.0 * F64.epsilon())
+  }
+
+  units = chances.map(chance => chance.ldexp(52))
+  expect units.all(unit => unit == unit.floor())
+  expect units.sum(unit => i128(unit.to_int() else panic("a chance is at most 1")))
+    == i128(size) << 52
 }
 
 test "huge and tiny weights keep their proportions" {

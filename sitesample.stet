@@ -71,6 +71,29 @@ pub fn draw(
     every site in result.sites + result.reserves { is_eligible(site, candidates) }
   }
 
+  // Each site reports its candidate's chance, and a chance of 1 is always met.
+  claim if succeeds {
+    every site in result.sites + result.reserves {
+      identical(site.chance, inclusion_chances(candidates, size)[site.index])
+    }
+  }
+
+  claim if succeeds {
+    every index, chance in inclusion_chances(candidates, size) {
+      if chance == 1.0 { result.sites.any(site => site.index == index) }
+    }
+  }
+
+  // Each candidate with weight is on the line, for a length that's its chance. The main sites are
+  // those marked from a start that was picked from a whole step, so `steps.length_is_chance`
+  // applies.
+  claim if succeeds { is_permutation(result.line, frame.entries(candidates, size)) }
+  claim if succeeds {
+    any luck.pick(_, count) returned start {
+      count == chances.step and are_marked(result.sites, result.line, start)
+    }
+  }
+
   var line = frame.entries(candidates, size)
   if reserves < 0 { fail :negative_reserves }
   if reserves > line.size - size { fail :too_few_candidates(line.size) }
@@ -79,6 +102,10 @@ pub fn draw(
   start = luck.pick(next_random(), chances.step)
   places = steps.choose(line, start, next_random(), size, reserves)
   chosen = places.map(at => site_for(line[at], candidates))
+  prove line.all_distinct(entry => entry.index)
+  prove chosen.all_distinct(site => site.index)
+  prove identical(chosen[..size] + chosen[size..], chosen)
+  prove are_marked(chosen[..size], line, start)
   Sample { sites: chosen[..size], reserves: chosen[size..], line }
 }
 
@@ -120,6 +147,13 @@ spec fn is_eligible(site: Site, candidates: [Candidate]) -> Bool {
     and candidate.weight > 0.0
     and identical(site.x, candidate.x)
     and identical(site.y, candidate.y)
+}
+
+// The sites are just the entries that the marks from this start land on.
+spec fn are_marked(sites: [Site], line: [Entry], start: Int) -> Bool {
+  every at, entry in line {
+    sites.any(site => site.index == entry.index) == steps.is_marked(line, start, at)
+  }
 }
 
 fn site_for(entry: Entry, candidates: [Candidate]) -> Site {

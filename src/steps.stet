@@ -34,16 +34,34 @@ pub fn choose(
   claim result.size == size + reserves and result.all_distinct(at => at)
   claim every at in result { at < line.size }
   claim every at in result[..size] { is_marked(line, start, at) }
+  claim every at in 0..line.size {
+    if is_marked(line, start, at) { result[..size].has(at) }
+  }
 
   rounds = first_rounds(line, start)
   var marked = List<Size>(), waiting = List<Size>()
   for at, round in rounds {
+    // Stating what the lists hold keeps the proof quick.
+    invariant marked == range_list(0, at).filter(place => rounds[place] == 0)
+    invariant waiting == range_list(0, at).filter(place => rounds[place] != 0)
+
     if round == 0 { marked.push(at) } else { waiting.push(at) }
   }
 
   prove marked.all_distinct(at => at) and waiting.all_distinct(at => at)
+  prove every at in 0..line.size {
+    if rounds[at] == 0 { marked.has(at) }
+  }
+
   waiting.sort_by_int(at => rounds[at])
-  spread.visiting_order(marked, turn) + spread.by_rounds(waiting, rounds, turn, reserves)
+  main = spread.visiting_order(marked, turn)
+  prove main.size == size
+  prove every at in marked { main.has(at) }
+  prove every at in 0..line.size {
+    if is_marked(line, start, at) { main.has(at) }
+  }
+
+  main + spread.by_rounds(waiting, rounds, turn, reserves)
 }
 
 // For each entry, returns the first round that lands on it.
@@ -77,4 +95,62 @@ fn first_round_between(least: Offset, most: Offset) -> Size {
   zeros = u64((least - 1) ^ most).bit_width() - 1
   shift = u64(most) >> zeros << zeros
   Int(shift.reverse_bits() >> (64 - step_bits))
+}
+
+// Of the `step` possible starts, as many choose an entry as it's long. So if the start is drawn
+// evenly, its length is its chance, wherever it is on the line.
+pub proof fn length_is_chance(line: [Entry], at: Int) {
+  require 0 <= at < line.size
+  claim range_list(0, step).count(start => is_marked(line, start, at)) == line[at].length
+
+  starts_below(line, at, step)
+}
+
+// The starts that choose an entry are one run, which may wrap around from `step` to 0.
+proof fn starts_below(line: [Entry], at: Int, limit: Int) {
+  require 0 <= at < line.size, 0 <= limit <= step
+
+  spec first = line[..at].sum(entry => entry.length).floor_mod(step)
+  claim range_list(0, limit).count(start => is_marked(line, start, at))
+    == max(0, min(limit - first, line[at].length))
+      + max(0, min(limit, first + line[at].length - step))
+
+  decreases limit
+
+  if limit > 0 {
+    starts_below(line, at, limit - 1)
+    prove is_marked(line, limit - 1, at)
+      == (first <= limit - 1 < first + line[at].length
+        or limit - 1 < first + line[at].length - step)
+  }
+}
+
+// Any stretch of the line gets a main site for each step of its length, rounded up or down.
+pub proof fn stretch_gets_its_share(line: [Entry], start: Offset, from: Int, to: Int) {
+  require 0 <= from <= to <= line.size
+
+  spec length = line[from..to].sum(entry => entry.length)
+  claim length / step
+    <= range_list(from, to).count(at => is_marked(line, start, at))
+    <= length.ceil_div(step)
+
+  marks_between(line, start, from, to)
+  prove line[..to].sum(entry => entry.length) == line[..from].sum(entry => entry.length) + length
+  prove length >= 0
+}
+
+proof fn marks_between(line: [Entry], start: Offset, from: Int, to: Int) {
+  require 0 <= from <= to <= line.size
+  claim range_list(from, to).count(at => is_marked(line, start, at))
+    == (line[..to].sum(entry => entry.length) - start).ceil_div(step)
+      - (line[..from].sum(entry => entry.length) - start).ceil_div(step)
+  decreases to - from
+
+  if from < to {
+    marks_between(line, start, from, to - 1)
+    spec before = line[..to - 1].sum(entry => entry.length)
+    prove line[..to].sum(entry => entry.length) == before + line[to - 1].length
+    prove (before + line[to - 1].length - start).ceil_div(step)
+      == (before - start).ceil_div(step) + Int(is_marked(line, start, to - 1))
+  }
 }

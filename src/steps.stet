@@ -6,6 +6,8 @@
 // so on. The entries that they're the first to land on are the reserves. So no site depends on how
 // many reserves are wanted after it.
 
+part proofs/steps
+
 import ./chances { step, step_bits }
 import ./frame { Entry }
 import ./luck { Fraction }
@@ -18,6 +20,20 @@ pub type Offset = Int where 0 <= it < step
 pub spec fn is_marked(line: [Entry], start: Int, at: Int) -> Bool {
   0 <= at < line.size
     and (start - line[..at].sum(entry => entry.length)).floor_mod(step) < line[at].length
+}
+
+// How far a round shifts the marks: its number with the bits reversed.
+spec fn shift_of(round: Int) -> Int {
+  claim 0 <= result < step
+  claim if round == 0 { result == 0 }
+
+  Int(u64.wrap(round).reverse_bits() >> (64 - step_bits))
+}
+
+// This round lands on the entry at this place in the line, and no earlier one does.
+spec fn is_first_round(line: [Entry], start: Int, at: Int, round: Int) -> Bool {
+  is_marked(line, start + shift_of(round), at)
+    and every earlier in 0..round { not is_marked(line, start + shift_of(earlier), at) }
 }
 
 // Returns the places of the main sites and then the reserves, each in visiting order, on a line
@@ -68,6 +84,7 @@ pub fn choose(
 fn first_rounds(line: [Entry], start: Offset) -> List<Size> {
   claim result.size == line.size
   claim every at, round in result { (round == 0) == is_marked(line, start, at) }
+  claim every at, round in result { is_first_round(line, start, at, round) }
   claim result.count(round => round == 0)
     == (line.sum(entry => entry.length) - start).ceil_div(step)
 
@@ -75,11 +92,14 @@ fn first_rounds(line: [Entry], start: Offset) -> List<Size> {
   for at, entry in line {
     invariant line[..at].sum(each => each.length) + to_mark
       == start + rounds.count(round => round == 0) * step
+    invariant every place, round in rounds { is_first_round(line, start, place, round) }
 
+    proof shifts_that_land(line, start, at, to_mark)
     shift = step - to_mark  // This is how far the previous mark is from the entry.
     rounds.push(
       if to_mark < entry.length { 0 } else { first_round_between(shift, shift + entry.length - 1) }
     )
+    prove is_first_round(line, start, at, rounds[at])
     to_mark = (to_mark - entry.length).floor_mod(step)
   }
 
@@ -90,11 +110,22 @@ fn first_rounds(line: [Entry], start: Offset) -> List<Size> {
 // its number with the bits reversed, so that's the shift in range that ends in the most zeros.
 fn first_round_between(least: Offset, most: Offset) -> Size {
   require 1 <= least <= most
-  claim result >= 1
+  claim 1 <= result < step and least <= shift_of(result) <= most
+  claim every earlier in 0..result { not (least <= shift_of(earlier) <= most) }
 
   zeros = u64((least - 1) ^ most).bit_width() - 1
   shift = u64(most) >> zeros << zeros
-  Int(shift.reverse_bits() >> (64 - step_bits))
+  first = Int(shift.reverse_bits() >> (64 - step_bits))
+  prove least <= shift <= most
+  prove first == shift_of(Int(shift))
+  prove every round in 0..step {
+    if least <= shift_of(round) <= most { first <= round }
+  } by {
+    most_zeros_comes_first(least, most, Int(shift), shift_of(round))
+    reverses_back(round)
+  }
+
+  first
 }
 
 // Of the `step` possible starts, as many choose an entry as it's long. So if the start is drawn
@@ -104,25 +135,6 @@ pub proof fn length_is_chance(line: [Entry], at: Int) {
   claim range_list(0, step).count(start => is_marked(line, start, at)) == line[at].length
 
   starts_below(line, at, step)
-}
-
-// The starts that choose an entry are one run, which may wrap around from `step` to 0.
-proof fn starts_below(line: [Entry], at: Int, limit: Int) {
-  require 0 <= at < line.size, 0 <= limit <= step
-
-  spec first = line[..at].sum(entry => entry.length).floor_mod(step)
-  claim range_list(0, limit).count(start => is_marked(line, start, at))
-    == max(0, min(limit - first, line[at].length))
-      + max(0, min(limit, first + line[at].length - step))
-
-  decreases limit
-
-  if limit > 0 {
-    starts_below(line, at, limit - 1)
-    prove is_marked(line, limit - 1, at)
-      == (first <= limit - 1 < first + line[at].length
-        or limit - 1 < first + line[at].length - step)
-  }
 }
 
 // Any stretch of the line gets a main site for each step of its length, rounded up or down.
@@ -137,20 +149,4 @@ pub proof fn stretch_gets_its_share(line: [Entry], start: Offset, from: Int, to:
   marks_between(line, start, from, to)
   prove line[..to].sum(entry => entry.length) == line[..from].sum(entry => entry.length) + length
   prove length >= 0
-}
-
-proof fn marks_between(line: [Entry], start: Offset, from: Int, to: Int) {
-  require 0 <= from <= to <= line.size
-  claim range_list(from, to).count(at => is_marked(line, start, at))
-    == (line[..to].sum(entry => entry.length) - start).ceil_div(step)
-      - (line[..from].sum(entry => entry.length) - start).ceil_div(step)
-  decreases to - from
-
-  if from < to {
-    marks_between(line, start, from, to - 1)
-    spec before = line[..to - 1].sum(entry => entry.length)
-    prove line[..to].sum(entry => entry.length) == before + line[to - 1].length
-    prove (before + line[to - 1].length - start).ceil_div(step)
-      == (before - start).ceil_div(step) + Int(is_marked(line, start, to - 1))
-  }
 }

@@ -13,21 +13,46 @@ pub fn visiting_order(places: [Size], turn: Fraction) -> List<Size> {
   by_halving(turned)
 }
 
+// No place comes ahead of one from an earlier round.
+pub spec fn are_by_round(places: [Size], rounds: [Size]) -> Bool {
+  every later, at in places {
+    at < rounds.size and every earlier in 0..later {
+      places[earlier] < rounds.size and rounds[places[earlier]] <= rounds[at]
+    }
+  }
+}
+
 // Returns the first `count` places, after each round of them has been put in visiting order. They
 // come sorted by round, and in ascending order within one.
 pub fn by_rounds(places: [Size], rounds: [Size], turn: Fraction, count: Size) -> List<Size> {
   require count <= places.size
   proved require every at in places { at < rounds.size }
+  proved require are_by_round(places, rounds)
   claim result.size == count and every at in result { places.has(at) }
   claim if places.all_distinct(at => at) { result.all_distinct(at => at) }
+  claim are_by_round(result, rounds)
+  claim every at in places {
+    result.has(at) or every listed in result { rounds[listed] <= rounds[at] }
+  }
 
   var order = List<Size>()
   while order.size < count {
     invariant order.size <= places.size and is_permutation(order, places[..order.size])
+    invariant every visit, at in order { at < rounds.size and rounds[at] == rounds[places[visit]] }
 
     rest = places[order.size..]
     round_size = rest.find_where(at => rounds[at] != rounds[rest[0]]) else rest.size
     order.append(visiting_order(rest[..round_size], turn))
+  }
+
+  prove are_by_round(order, rounds)
+  prove every at in places[..order.size] { order.has(at) }
+  prove every at in order {
+    order[..count].has(at) or every listed in order[..count] { rounds[listed] <= rounds[at] }
+  }
+
+  prove every at in places[order.size..] {
+    every listed in order { rounds[listed] <= rounds[at] }
   }
 
   order.truncate(count)

@@ -54,6 +54,13 @@ pub fn choose(
     if is_marked(line, start, at) { result[..size].has(at) }
   }
 
+  // The reserves come round by round, and none from an earlier round is left out.
+  spec first = first_rounds(line, start)
+  claim spread.are_by_round(result[size..], first)
+  claim every at in 0..line.size {
+    result.has(at) or every listed in result[size..] { first[listed] <= first[at] }
+  }
+
   rounds = first_rounds(line, start)
   var marked = List<Size>(), waiting = List<Size>()
   for at, round in rounds {
@@ -77,7 +84,10 @@ pub fn choose(
     if is_marked(line, start, at) { main.has(at) }
   }
 
-  main + spread.by_rounds(waiting, rounds, turn, reserves)
+  prove every at in 0..line.size { main.has(at) or waiting.has(at) }
+  extra = spread.by_rounds(waiting, rounds, turn, reserves)
+  prove (main + extra)[size..] == extra
+  main + extra
 }
 
 // For each entry, returns the first round that lands on it.

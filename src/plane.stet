@@ -11,15 +11,30 @@ pub data Bounds { low: Point, high: Point }
 
 pub fn Bounds.around<T>(items: [T], point_of: fn(T) -> Point) -> Bounds {
   require items.size > 0
+  claim if every item in items { point_of(item).is_finite() } {
+    every item in items { result.holds(point_of(item)) }
+  }
 
   var low = point_of(items[0]), high = point_of(items[0])
-  for item in items {
+  for at, item in items {
+    invariant if every each in items { point_of(each).is_finite() } {
+      low.is_finite()
+        and high.is_finite()
+        and every each in items[..at] { Bounds { low, high }.holds(point_of(each)) }
+    }
+
     point = point_of(item)
     low = Point { x: min(low.x, point.x), y: min(low.y, point.y) }
     high = Point { x: max(high.x, point.x), y: max(high.y, point.y) }
   }
 
   Bounds { low, high }
+}
+
+spec fn Point.is_finite(self) -> Bool { @x.is_finite() and @y.is_finite() }
+
+spec fn Bounds.holds(self, point: Point) -> Bool {
+  @low.x <= point.x <= @high.x and @low.y <= point.y <= @high.y
 }
 
 pub fn Bounds.width(self) -> F64 { @high.x - @low.x }

@@ -30,14 +30,43 @@ pub fn line_up(edit entries: [Entry], next_random: fn() -> Fraction) {
 // Groups the entries by quadrant, in a random order, and returns where the groups begin and end.
 fn divide(edit entries: [Entry], bounds: Bounds, next_random: fn() -> Fraction) -> [Int; 5] {
   claim is_permutation(entries, old entries)
+  claim 0 == result[0] <= result[1] <= result[2] <= result[3] <= result[4] == entries.size
+
+  // Two entries are in the same group just if they're in the same quadrant.
+  claim every a, first in entries {
+    every b, second in entries {
+      (group_at(result, a) == group_at(result, b))
+        == (quadrant(first.point, bounds) == quadrant(second.point, bounds))
+    }
+  }
 
   var places = [0, 1, 2, 3]
   luck.shuffle(edit places, next_random)
+  prove places.all_distinct(place => place) and every place in places { 0 <= place <= 3 }
 
   var cuts = [0, 0, 0, 0, entries.size]
   for place in 0..3 {
+    invariant cuts[0] == 0 and cuts[4] == entries.size and 0 <= cuts[place] <= entries.size
+    invariant every earlier in 0..place { 0 <= cuts[earlier] <= cuts[earlier + 1] <= cuts[place] }
+    invariant every at, entry in entries {
+      every earlier in 0..=place {
+        (at < cuts[earlier]) == (places[quadrant(entry.point, bounds)] < earlier)
+      }
+    }
+
     var end = cuts[place]
     for at in cuts[place]..entries.size {
+      invariant cuts[place] <= end <= at
+      invariant every seen, entry in entries {
+        every earlier in 0..=place {
+          (seen < cuts[earlier]) == (places[quadrant(entry.point, bounds)] < earlier)
+        }
+      }
+
+      invariant every seen in cuts[place]..at {
+        (seen < end) == (places[quadrant(entries[seen].point, bounds)] == place)
+      }
+
       if places[quadrant(entries[at].point, bounds)] == place {
         entries.swap(end, at)
         end += 1
@@ -47,7 +76,12 @@ fn divide(edit entries: [Entry], bounds: Bounds, next_random: fn() -> Fraction) 
     cuts[place + 1] = end
   }
 
+  prove every at, entry in entries { group_at(cuts, at) == places[quadrant(entry.point, bounds)] }
   cuts
+}
+
+spec fn group_at(cuts: [Int; 5], at: Int) -> Int {
+  Int(at >= cuts[1]) + Int(at >= cuts[2]) + Int(at >= cuts[3])
 }
 
 // The square shares the bounds' low corner. So a long, thin region is cut across, and not into

@@ -1,6 +1,7 @@
 // What's proved about a whole survey, which takes several calls.
 
 import ./sitesample { Candidate, Fraction, Sample }
+import ./src/frame
 
 // Draws a sample from any random numbers, and then takes any reports of inaccessible sites, even
 // mistaken ones. The crew still has a full list of different sites, none of them with zero weight.
@@ -11,6 +12,18 @@ pub fn survey(
   numbers: [Fraction],
   reports: [Int],
 ) -> Sample {
+  // Only the draw can be refused, and not for anything in the reports.
+  claim succeeds
+    == (size >= 1
+      and reserves >= 0
+      and size + reserves <= candidates.count(each => each.weight > 0.0)
+      and every each in candidates { frame.is_usable(each) })
+  claim if succeeds {
+    every site in result.sites {
+      identical(site.chance, sitesample.inclusion_chances(candidates, size)[site.index])
+    }
+  }
+
   claim if succeeds {
     result.sites.size == size
       and result.sites.all_distinct(site => site.index)
@@ -25,7 +38,9 @@ pub fn survey(
 
   for index in reports {
     invariant every site in sample.sites + sample.reserves {
-      site.index < candidates.size and candidates[site.index].weight > 0.0
+      site.index < candidates.size
+        and candidates[site.index].weight > 0.0
+        and identical(site.chance, sitesample.inclusion_chances(candidates, size)[site.index])
     }
 
     _ = sample.replace(index) catch _ { continue }

@@ -118,6 +118,7 @@ pub fn Sample.replace(edit self, index: Int) -> Site fails ReplaceError {
   claim if fails { identical(self, before) }
   claim if succeeds { identical([result] + @reserves, before.reserves) }
   claim @sites.size == before.sites.size
+  claim identical(@line, before.line)
   claim if succeeds {
     every at, site in before.sites {
       if site.index == index {

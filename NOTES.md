@@ -21,4 +21,5 @@
 - The next reserve is the next in the list, wherever it is, and not the nearest to the site that it replaces.
 - A reserve's `chance` is the one that it had of being a main site. Chances aren't adjusted after a replacement, and the score goes on using the original ones.
 - In the score, a candidate that's equally near several sites is shared equally among them. Distances tie only if they're exactly equal as floats.
+- Coordinates that are less than about 1e-458 of the map's largest are rounded, so candidates there can count as coinciding.
 - Reordering the candidates can change which sample a seed gives, but not the chances.

@@ -3,13 +3,18 @@
 import ./plane { Bounds, Point }
 
 // The middle node of a range is the root of that range, and has a subtree on each side of it.
-pub type Tree { nodes: List<Node> }
+pub type Tree { nodes: List<Node>, points: List<Point> }
 
 // `index` is the point's position in the list that was given, and `bounds` covers the subtree.
 type Node { index: Size, point: Point, bounds: Bounds }
 
 // The points that tie for nearest so far.
 type Closest { squared_distance: F64, indexes: List<Size> }
+
+// A smaller square than this may have underflowed, so the search lets all such points tie. Their
+// distances are then enlarged by `zoom`, where none underflows or overflows, and compared again.
+const least_clear_square = F64(1).ldexp(-900)
+const zoom = F64(1).ldexp(600)
 
 pub fn Tree.new(points: [Point]) -> Tree {
   var nodes = List.filled_by(points.size, index => {
@@ -18,7 +23,7 @@ pub fn Tree.new(points: [Point]) -> Tree {
   })
 
   arrange(edit nodes)
-  Tree { nodes }
+  Tree { nodes, points }
 }
 
 fn arrange(edit nodes: [Node]) {
@@ -40,6 +45,20 @@ fn arrange(edit nodes: [Node]) {
 pub fn Tree.nearest(self, target: Point) -> List<Size> {
   var closest = Closest { squared_distance: F64.infinity(), indexes: [] }
   search(@nodes, target, edit closest)
+  if closest.indexes.size > 1 and closest.squared_distance == least_clear_square {
+    return @nearest_up_close(closest.indexes, target)
+  }
+
+  closest.indexes
+}
+
+fn Tree.nearest_up_close(self, indexes: [Size], target: Point) -> List<Size> {
+  var closest = Closest { squared_distance: F64.infinity(), indexes: [] }
+  for index in indexes {
+    (across, up) = ((@points[index].x - target.x) * zoom, (@points[index].y - target.y) * zoom)
+    closest.consider(index, across * across + up * up)
+  }
+
   closest.indexes
 }
 
@@ -49,7 +68,10 @@ fn search(nodes: [Node], target: Point, edit closest: Closest) {
   if nodes.is_empty() { return }
 
   middle = nodes.size / 2
-  closest.consider(nodes[middle].index, nodes[middle].point.squared_distance(target))
+  square = nodes[middle].point.squared_distance(target)
+  if square <= closest.squared_distance {
+    closest.consider(nodes[middle].index, max(square, least_clear_square))
+  }
 
   // Searching the nearer side first usually rules out the other.
   var near = nodes[..middle], far = nodes[middle + 1..]

@@ -11,12 +11,14 @@ fn plain_nearest(points: [(Int, Int)], x: Int, y: Int) -> List<Size> {
 }
 
 test "the tree finds every nearest point, as measuring them all does" (count: u8, seed: Int) {
-  side = each(3, 12, 1000)  // A small map has many ties.
+  side = each(3, 12, 1000)                         // A small map has many ties.
+  unit = F64(1).ldexp(each(0, -453, -540, -1074))  // The last two would underflow when squared.
   var rng = random.new(seed)
   points = List.filled_by(count, _ => (rng.below(side), rng.below(side)))
-  tree = Tree(points.map(((x, y)) => Point { x: F64(x), y: F64(y) }))
+  tree = Tree(points.map(((x, y)) => Point { x: F64(x) * unit, y: F64(y) * unit }))
   for _ in 0..10 {
     (x, y) = (rng.between(-2, side + 1), rng.between(-2, side + 1))
-    expect tree.nearest(Point { x: F64(x), y: F64(y) }).sorted() == plain_nearest(points, x, y)
+    expect tree.nearest(Point { x: F64(x) * unit, y: F64(y) * unit }).sorted()
+      == plain_nearest(points, x, y)
   }
 }

@@ -73,6 +73,16 @@ test "a distant outlier doesn't blur the score of the other sites" (seed: Int) {
   expect sample.score().is_near(plain_score(candidates, indexes(sample.sites)), 1e-12)
 }
 
+// Some map formats write the lowest float for a missing coordinate. Beside that, the other squared
+// distances used to underflow to 0, so that every site tied and the score was perfect.
+test "a candidate at the largest coordinates leaves the others' distances apart" (seed: Int) {
+  spacing = F64(2).powi(each(0, -13, -20, -400))
+  candidates =
+    placed(grid(6), 0.0, 0.0, spacing) + [Candidate { x: -F64.max_value(), y: -F64.max_value() }]
+  sample = seeded(candidates, 5, seed)
+  expect sample.score().is_near(plain_score(candidates, indexes(sample.sites)), 1e-12)
+}
+
 test "a candidate with no weight affects neither the sites nor the score" (seed: Int) {
   unused =
     each(Candidate { x: 2.5, y: 2.5, weight: 0.0 }, Candidate { x: -1e308, y: 9.0, weight: 0.0 })

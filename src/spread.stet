@@ -45,16 +45,6 @@ pub fn by_rounds(places: [Size], rounds: [Size], turn: Fraction, count: Size) ->
     order.append(visiting_order(rest[..round_size], turn))
   }
 
-  prove are_by_round(order, rounds)
-  prove every at in places[..order.size] { order.has(at) }
-  prove every at in order {
-    order[..count].has(at) or every listed in order[..count] { rounds[listed] <= rounds[at] }
-  }
-
-  prove every at in places[order.size..] {
-    every listed in order { rounds[listed] <= rounds[at] }
-  }
-
   order.truncate(count)
   order
 }

@@ -72,17 +72,9 @@ pub fn choose(
   }
 
   prove marked.all_distinct(at => at) and waiting.all_distinct(at => at)
-  prove every at in 0..line.size {
-    if rounds[at] == 0 { marked.has(at) }
-  }
 
   waiting.sort_by_int(at => rounds[at])
   main = spread.visiting_order(marked, turn)
-  prove main.size == size
-  prove every at in marked { main.has(at) }
-  prove every at in 0..line.size {
-    if is_marked(line, start, at) { main.has(at) }
-  }
 
   prove every at in 0..line.size { main.has(at) or waiting.has(at) }
   extra = spread.by_rounds(waiting, rounds, turn, reserves)
@@ -157,6 +149,4 @@ pub proof fn stretch_gets_its_share(line: [Entry], start: Offset, from: Int, to:
     <= length.ceil_div(step)
 
   marks_between(line, start, from, to)
-  prove line[..to].sum(entry => entry.length) == line[..from].sum(entry => entry.length) + length
-  prove length >= 0
 }

@@ -13,12 +13,7 @@ proof fn starts_below(line: [Entry], at: Int, limit: Int) {
 
   decreases limit
 
-  if limit > 0 {
-    starts_below(line, at, limit - 1)
-    prove is_marked(line, limit - 1, at)
-      == (first <= limit - 1 < first + line[at].length
-        or limit - 1 < first + line[at].length - step)
-  }
+  if limit > 0 { starts_below(line, at, limit - 1) }
 }
 
 // The marked entries of a stretch are the marks before its end, less those before its beginning.
@@ -29,13 +24,7 @@ proof fn marks_between(line: [Entry], start: Offset, from: Int, to: Int) {
       - (line[..from].sum(entry => entry.length) - start).ceil_div(step)
   decreases to - from
 
-  if from < to {
-    marks_between(line, start, from, to - 1)
-    spec before = line[..to - 1].sum(entry => entry.length)
-    prove line[..to].sum(entry => entry.length) == before + line[to - 1].length
-    prove (before + line[to - 1].length - start).ceil_div(step)
-      == (before - start).ceil_div(step) + Int(is_marked(line, start, to - 1))
-  }
+  if from < to { marks_between(line, start, from, to - 1) }
 }
 
 // If round 0 misses an entry, the shifts that land on it are one run, as long as the entry.

@@ -48,19 +48,40 @@ demo/main.stet plans a survey of a lake, and prints its map.
 
 **Failures.** `draw` and `inclusion_chances` fail with a `DrawError` for a coordinate or weight that isn't finite, a negative weight, a size below 1, negative reserves, or more sites and reserves than there are candidates with weight. `replace` fails with a `ReplaceError` if that candidate isn't one of the sites to visit, or no reserves are left. A random number outside its range panics.
 
-**Speed.** With a million candidates, a draw takes under a second, and so does a score.
+**Speed.** With a million candidates, a draw takes about a second, and so does a score.
 
 ## What's proved
 These hold for any random numbers, in every call that returns.
+
+**Sites**
 - A draw is refused for just the reasons above. Otherwise it has exactly the requested numbers of sites and reserves, all different candidates, even if their coordinates coincide.
 - No site or reserve has zero weight, and each has its candidate's coordinates.
+
+**Chances**
+- `inclusion_chances` is refused for just the reasons above. Otherwise each chance is from 0 to 1, and is 0 just if the weight is.
+- Each site and reserve reports the chance that `inclusion_chances` gives its candidate, and a candidate with a chance of 1 is always a main site.
+- Each candidate with weight is on the line once, for a length that's its chance, and the lengths add up to exactly `size` steps.
+- The main sites are just those that the even steps land on, from one of 2^52 starts. In any order of the line, the share of those starts that choose a candidate is its chance.
+
+These stop short of the weights and the random numbers. That the chances are in proportion to the weights, and that the start comes from a fresh random number, are only tested.
+
+**Spread**
+- Any stretch of the line gets as many main sites as its chances add up to, rounded up or down.
+- One division of a square puts two candidates in the same stretch just if they're in the same quadrant. Where the dividing lines fall, and that every quadrant is divided in its turn, are only tested.
+- The step that lists the reserves takes them in the order that ever finer shifts of the even steps land on them, and skips no shift. Their order within one shift, and that `draw` keeps the list's order, are only tested.
+
+**Replacements**
 - An inaccessible site is replaced by the next unused reserve, and never comes back. The other sites keep their places, and the other reserves their order. A replacement is refused for just the reasons above, and then changes nothing.
-- After any series of replacements, there's still the requested number of different sites, none with zero weight (proved.stet).
-- The candidates' stretches of the line add up to exactly `size` steps, none is longer than a step, and an even step lands on each place that's picked for a main site.
+- After any series of replacements, there's still the requested number of different sites, each with its original chance and none with zero weight (proved.stet).
 
 ## What's only tested
-- That the chances follow the weights (against the textbook method), and that sites are drawn that often (over thousands of draws).
-- That each quadrant gets its share, and that coverage stays even if you stop early or add reserves.
-- The score, against its definition.
-- That a seed gives the same sample again, and that more reserves leave the earlier sites alone.
+- That the chances follow the weights, against the textbook method, and that sites are drawn that often. That's counted over thousands of draws, and for chances down to 2^-52, by finding the random number at which the outcome changes.
+- That each quadrant, at every level, is one stretch of the line and gets its share. That's checked on grids, and against a plain version on scattered, clustered, coinciding and thin maps.
+- That coverage stays even if you stop early or add reserves.
+- The score, against its definition, including on projected coordinates of either sign, on transects and beside distant outliers.
+- That a seed gives the same sample again, and that more reserves leave the earlier sites alone. tests/seeds.tests pins what 810 surveys give, so that a later version can't move a crew's sites unnoticed.
+- Which error a refusal gives.
 - That valid input causes no panic or endless loop, including extreme coordinates and weights, and a million candidates.
+
+## What's checked as it runs
+- That each random number is at least 0 and less than 1. Nothing can check that yours are uniform and independent, which the chances rely on.

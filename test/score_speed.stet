@@ -1,0 +1,32 @@
+// A score should measure each candidate against a few sites. Here that takes about 0.1 s, and
+// measuring against them all takes hundreds of times as long.
+import random
+import sitesample { Candidate, Sample }
+import tasks
+
+const count = 100_000
+const size = 30_000
+const time_allowed = 2s
+
+// Some map formats write this for a missing coordinate.
+const no_data = Candidate { x: -F64.max_value(), y: -F64.max_value() }
+
+fn scattered(side: F64, edit rng: random.Rng) -> List<Candidate> {
+  List.filled_by(count, _ => Candidate { x: side * rng.float(), y: side * rng.float() })
+}
+
+fn drawn(candidates: [Candidate], edit rng: random.Rng) -> Sample {
+  sitesample.draw(candidates, size, 0, () => rng.float())
+}
+
+fn check_speed(sample: Sample, map: Str) {
+  limits = tasks.Limits { cpu: :total(time_allowed) }
+  _ = tasks.isolated(limits, () => sample.score()) catch tasks.StopReport(report) {
+    panic("no score for {map}: {report}")
+  }
+}
+
+fn main() {
+  var rng = random.new(1)
+  check_speed(drawn(scattered(10_000.0, edit rng) + [no_data], edit rng), "one missing position")
+}

@@ -26,7 +26,18 @@ fn check_speed(sample: Sample, map: Str) {
   }
 }
 
+// Each size of map is tried beside each size of outlier, across the whole range of floats.
+fn check_scales(edit rng: random.Rng) {
+  for side in [1e-320, 1e-150, 1e-6, 1e4, 1e150, 1e308] {
+    for far in [0.0, 1.0, -1e38, 1e150, 1e295, -F64.max_value()] {
+      candidates = scattered(side, edit rng) + [Candidate { x: far, y: far }]
+      check_speed(drawn(candidates, edit rng), "a side of {side} and an outlier at {far}")
+    }
+  }
+}
+
 fn main() {
   var rng = random.new(1)
+  check_scales(edit rng)
   check_speed(drawn(scattered(10_000.0, edit rng) + [no_data], edit rng), "one missing position")
 }

@@ -3,18 +3,24 @@
 import ./plane { Bounds, Point }
 
 // The middle node of a range is the root of that range, and has a subtree on each side of it.
-pub type Tree { nodes: List<Node>, points: List<Point> }
+pub type Tree { nodes: List<Node> }
 
 // `index` is the point's position in the list that was given, and `bounds` covers the subtree.
 type Node { index: Size, point: Point, bounds: Bounds }
 
-// The points that tie for nearest so far.
-type Closest { squared_distance: F64, indexes: List<Size> }
+// A search for the points that are nearest to a target. It enlarges each distance by `zoom`, and
+// passes over any whose square then overflows.
+type Search {
+  target: Point,
+  zoom: F64,
+  least_square: F64 = F64.max_value(),
+  indexes: List<Size> = [],  // The points that tie for nearest so far.
+}
 
-// A smaller square than this may have underflowed, so the search lets all such points tie. Their
-// distances are then enlarged by `zoom`, where none underflows or overflows, and compared again.
+// A smaller square than this may have underflowed. A search that meets one is begun again with
+// `close_zoom`, where no distance underflows and none that small overflows.
 const least_clear_square = F64(1).ldexp(-900)
-const zoom = F64(1).ldexp(600)
+const close_zoom = F64(1).ldexp(600)
 
 pub fn Tree.new(points: [Point]) -> Tree {
   var nodes = List.filled_by(points.size, index => {
@@ -23,7 +29,7 @@ pub fn Tree.new(points: [Point]) -> Tree {
   })
 
   arrange(edit nodes)
-  Tree { nodes, points }
+  Tree { nodes }
 }
 
 fn arrange(edit nodes: [Node]) {
@@ -43,54 +49,51 @@ fn arrange(edit nodes: [Node]) {
 
 // Returns the indexes of all the points that tie for nearest to the target.
 pub fn Tree.nearest(self, target: Point) -> List<Size> {
-  var closest = Closest { squared_distance: F64.infinity(), indexes: [] }
-  search(@nodes, target, edit closest)
-  if closest.indexes.size > 1 and closest.squared_distance == least_clear_square {
-    return @nearest_up_close(closest.indexes, target)
+  var search = Search { target, zoom: 1.0 }
+  search.visit(@nodes)
+  if search.needs_zoom() {
+    search = Search { target, zoom: close_zoom }
+    search.visit(@nodes)
   }
 
-  closest.indexes
+  search.indexes
 }
 
-fn Tree.nearest_up_close(self, indexes: [Size], target: Point) -> List<Size> {
-  var closest = Closest { squared_distance: F64.infinity(), indexes: [] }
-  for index in indexes {
-    (across, up) = ((@points[index].x - target.x) * zoom, (@points[index].y - target.y) * zoom)
-    closest.consider(index, across * across + up * up)
-  }
+fn Search.needs_zoom(self) -> Bool { @zoom == 1.0 and @least_square < least_clear_square }
 
-  closest.indexes
-}
-
-fn search(nodes: [Node], target: Point, edit closest: Closest) {
+fn Search.visit(edit self, nodes: [Node]) {
   decreases nodes.size
 
-  if nodes.is_empty() { return }
+  // Squares that underflow all tie, so going on would rule nothing out.
+  if nodes.is_empty() or @needs_zoom() { return }
 
   middle = nodes.size / 2
-  square = nodes[middle].point.squared_distance(target)
-  if square <= closest.squared_distance {
-    closest.consider(nodes[middle].index, max(square, least_clear_square))
-  }
+  @consider(nodes[middle])
 
   // Searching the nearer side first usually rules out the other.
   var near = nodes[..middle], far = nodes[middle + 1..]
-  if reach(far, target) < reach(near, target) { (near, far) = (far, near) }
-  if reach(near, target) <= closest.squared_distance { search(near, target, edit closest) }
-  if reach(far, target) <= closest.squared_distance { search(far, target, edit closest) }
+  if @reach(far) < @reach(near) { (near, far) = (far, near) }
+  if @reach(near) <= @least_square { @visit(near) }
+  if @reach(far) <= @least_square { @visit(far) }
 }
 
-// No point in the subtree has a smaller squared distance from the target than this.
-fn reach(nodes: [Node], target: Point) -> F64 {
-  if nodes.is_empty() { return F64.infinity() }
-  nodes[nodes.size / 2].bounds.squared_distance(target)
-}
-
-fn Closest.consider(edit self, index: Size, squared_distance: F64) {
-  if squared_distance < @squared_distance {
-    @squared_distance = squared_distance
+fn Search.consider(edit self, node: Node) {
+  square = @squared_distance(node.point)
+  if square < @least_square {
+    @least_square = square
     @indexes.clear()
   }
 
-  if squared_distance == @squared_distance { @indexes.push(index) }
+  if square == @least_square { @indexes.push(node.index) }
+}
+
+// No point in the subtree has a smaller squared distance from the target than this.
+fn Search.reach(self, nodes: [Node]) -> F64 {
+  if nodes.is_empty() { return F64.infinity() }
+  @squared_distance(nodes[nodes.size / 2].bounds.closest_to(@target))
+}
+
+fn Search.squared_distance(self, point: Point) -> F64 {
+  (across, up) = ((point.x - @target.x) * @zoom, (point.y - @target.y) * @zoom)
+  across * across + up * up
 }

@@ -22,3 +22,20 @@ test "the tree finds every nearest point, as measuring them all does" (count: u8
       == plain_nearest(points, x, y)
   }
 }
+
+test "distant points don't hide the nearest, though they overflow up close" (count: u8, seed: Int) {
+  unit = F64(1).ldexp(each(-450, -453, -540, -1074))
+  far = F64(1).ldexp(each(-400, -88, 0, 500))
+  var rng = random.new(seed)
+  points = List.filled_by(1 + Int(count), _ => (rng.below(12), rng.below(12)))
+  distant = List.filled_by(rng.below(300), _ => {
+    Point { x: far * (2.0 * rng.float() - 1.0), y: if rng.below(2) == 0 { far } else { -far } }
+  })
+
+  tree = Tree(points.map(((x, y)) => Point { x: F64(x) * unit, y: F64(y) * unit }) + distant)
+  for _ in 0..10 {
+    (x, y) = (rng.between(-2, 13), rng.between(-2, 13))
+    expect tree.nearest(Point { x: F64(x) * unit, y: F64(y) * unit }).sorted()
+      == plain_nearest(points, x, y)
+  }
+}

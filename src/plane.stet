@@ -2,10 +2,6 @@
 
 pub data Point { x: F64, y: F64 }
 
-pub fn Point.squared_distance(self, other: Point) -> F64 {
-  (@x - other.x) * (@x - other.x) + (@y - other.y) * (@y - other.y)
-}
-
 // The smallest upright rectangle that holds some points.
 pub data Bounds { low: Point, high: Point }
 
@@ -40,12 +36,9 @@ spec fn Bounds.holds(self, point: Point) -> Bool {
 pub fn Bounds.width(self) -> F64 { @high.x - @low.x }
 pub fn Bounds.height(self) -> F64 { @high.y - @low.y }
 
-// The squared distance to the closest part of the rectangle, which is 0 from inside it.
-pub fn Bounds.squared_distance(self, point: Point) -> F64 {
-  point.squared_distance(Point {
-    x: point.x.clamp(@low.x, @high.x),
-    y: point.y.clamp(@low.y, @high.y),
-  })
+// The closest part of the rectangle, which is the point itself if that's inside.
+pub fn Bounds.closest_to(self, point: Point) -> Point {
+  Point { x: point.x.clamp(@low.x, @high.x), y: point.y.clamp(@low.y, @high.y) }
 }
 
 // Enlarges or shrinks a map until its largest coordinate is near 2^500. There a squared distance

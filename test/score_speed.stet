@@ -36,8 +36,21 @@ fn check_scales(edit rng: random.Rng) {
   }
 }
 
+// The crew can't go to a missing position, so they replace each site that has one. From that far
+// away, all the sites that are left tie for nearest.
+fn check_replaced_no_data(edit rng: random.Rng) {
+  candidates = scattered(10_000.0, edit rng) + List.filled(count / 3, no_data)
+  var sample = sitesample.draw(candidates, size, size, () => rng.float())
+  for at in 0..size {
+    while sample.sites[at].x == no_data.x { _ = sample.replace(sample.sites[at].index) }
+  }
+
+  check_speed(sample, "missing positions that were replaced")
+}
+
 fn main() {
   var rng = random.new(1)
   check_scales(edit rng)
   check_speed(drawn(scattered(10_000.0, edit rng) + [no_data], edit rng), "one missing position")
+  check_replaced_no_data(edit rng)
 }

@@ -1,5 +1,6 @@
 // A score should measure each candidate against a few sites. Here that takes about 0.1 s, and
 // measuring against them all takes hundreds of times as long.
+import math { tau }
 import random
 import sitesample { Candidate, Sample }
 import tasks
@@ -36,6 +37,28 @@ fn check_scales(edit rng: random.Rng) {
   }
 }
 
+// Crowds that are too light to get a site, at spots from which a ring of sites all look about as
+// near: in its middle, or very far away. They're shuffled in among the other candidates.
+fn check_crowds(edit rng: random.Rng) {
+  for distance in [0.0, 1e-9, 1e20, 1e38, 1e308] {
+    for crowds in [1, 10] {
+      var candidates = List.filled_by(count, _ => on_circle(1.0, edit rng))
+      for _ in 0..crowds {
+        spot = Candidate { ..on_circle(distance, edit rng), weight: 1e-12 }
+        candidates.grow_by(count / crowds, spot)
+      }
+
+      rng.shuffle(edit candidates)
+      check_speed(drawn(candidates, edit rng), "{crowds} crowds, {distance} from a ring's middle")
+    }
+  }
+}
+
+fn on_circle(radius: F64, edit rng: random.Rng) -> Candidate {
+  angle = tau * rng.float()
+  Candidate { x: radius * angle.cos(), y: radius * angle.sin() }
+}
+
 // The crew can't go to a missing position, so they replace each site that has one. From that far
 // away, all the sites that are left tie for nearest.
 fn check_replaced_no_data(edit rng: random.Rng) {
@@ -51,6 +74,7 @@ fn check_replaced_no_data(edit rng: random.Rng) {
 fn main() {
   var rng = random.new(1)
   check_scales(edit rng)
+  check_crowds(edit rng)
   check_speed(drawn(scattered(10_000.0, edit rng) + [no_data], edit rng), "one missing position")
   check_replaced_no_data(edit rng)
 }

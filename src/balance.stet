@@ -13,10 +13,12 @@ pub fn score(entries: [Entry], site_indexes: Set<Size>) -> F64 {
   spots = points.chunks_by(point => point)
   tree = Tree(spots.map(spot => spot[0]))
 
+  // Entries that coincide are neighbors on the line. They share one search, since it may have to
+  // visit every site.
   var collected_by_each = List.filled(spots.size, 0.0)
-  for entry in entries {
-    tied = tree.nearest(entry.point)
-    part = chances.chance(entry.length) / F64(tied.sum(at => spots[at].size))
+  for crowd in entries.chunks_by(entry => entry.point) {
+    tied = tree.nearest(crowd[0].point)
+    part = crowd.sum(entry => chances.chance(entry.length)) / F64(tied.sum(at => spots[at].size))
     for at in tied { collected_by_each[at] += part }
   }
 

@@ -44,11 +44,11 @@ demo/main.stet plans a survey of a lake, and prints its map.
 
 **To pick a survey up later,** draw again with the same candidates, size and seed, and repeat your replacements in order. If you've run out of reserves, ask for more: the main sites and the earlier reserves stay the same.
 
-**The score** gives each candidate's chance to its nearest site, and is the mean squared difference between what a site collects and 1. So 0 is perfect. On evenly scattered candidates, expect about 0.13, where a simple random sample gets about 0.3.
+**The score** gives each candidate's chance to its nearest site, and is the mean squared difference between what a site collects and 1. So 0 is perfect. On evenly scattered candidates, expect about 0.13, where a simple random sample gets about 0.3. Give a regular grid in whole numbers, such as meters. With a spacing like 0.1, rounding decides which of two equally near sites gets a candidate, and on a small grid that can double the score.
 
 **Failures.** `draw` and `inclusion_chances` fail with a `DrawError` for a coordinate or weight that isn't finite, a negative weight, a size below 1, negative reserves, or more sites and reserves than there are candidates with weight. `replace` fails with a `ReplaceError` if that candidate isn't one of the sites to visit, or no reserves are left. A random number outside its range panics.
 
-**Speed.** With a million candidates, a draw takes about a second, and so does a score.
+**Speed.** With a million candidates, a draw takes about a second, and so does a score. A score is slower if many different positions are each about equally far from all the sites, as in the middle of a ring of them. With 1,000 sites, that takes about 5 s.
 
 ## What's proved
 These hold for any random numbers, in every call that returns.
@@ -67,8 +67,10 @@ These stop short of the weights and the random numbers. That the chances are in 
 
 **Spread**
 - Any stretch of the line gets as many main sites as its chances add up to, rounded up or down.
-- One division of a square puts two candidates in the same stretch just if they're in the same quadrant. Where the dividing lines fall, and that every quadrant is divided in its turn, are only tested.
+- One division of a square puts two candidates in the same stretch just if they're in the same quadrant.
 - The step that lists the reserves takes them in the order that ever finer shifts of the even steps land on them, and skips no shift. Their order within one shift, and that `draw` keeps the list's order, are only tested.
+
+These stop short of the map. That the line follows it, with each candidate in its right quadrant at every level, is only tested. So it isn't proved that the sites don't clump.
 
 **Replacements**
 - An inaccessible site is replaced by the next unused reserve, and never comes back. The other sites keep their places, and the other reserves their order. A replacement is refused for just the reasons above, and then changes nothing.
@@ -80,6 +82,7 @@ These stop short of the weights and the random numbers. That the chances are in 
 - That coverage stays even if you stop early or add reserves.
 - The score, against its definition, including on projected coordinates of either sign, on transects and beside distant outliers.
 - That a seed gives the same sample again, and that more reserves leave the earlier sites alone. tests/seeds.tests pins what 810 surveys give, so that a later version can't move a crew's sites unnoticed.
+- That a score stays quick at any scale, beside any outlier, and with crowds of coinciding candidates (test/score_speed.stet).
 - Which error a refusal gives.
 - That valid input causes no panic or endless loop, including extreme coordinates and weights, and a million candidates.
 

@@ -45,15 +45,15 @@ test whole_survey {
   :projected, 2027  => [17, 12, 3, 10, 8, 16, 7, 15, 6, 18, 5, 1, 9, 19, 11, 0, 4, 2, 13, 14]
 }
 
-// A checksum of 200 surveys on maps whose coordinates are below `side`. It covers their sites,
-// reserves and chances, and how many random numbers each took, since a caller may go on to draw the
-// next region from the same generator.
-fn checksum(side: Int) -> u64 {
+// A checksum of 200 surveys on maps whose coordinates are below `side` units, with any `others`
+// added. It covers their sites, reserves and chances, and how many random numbers each took, since
+// a caller may go on to draw the next region from the same generator.
+fn checksum(side: Int, unit: F64 = 1.0, others: [Candidate] = []) -> u64 {
   var rng = random.new(side), sum: u64 = 0
   for _ in 0..200 {
-    candidates = grid(1) + List.filled_by(rng.below(120), _ => Candidate {
-      x: F64(rng.below(side)),
-      y: -F64(rng.below(side)),
+    candidates = grid(1) + others + List.filled_by(rng.below(120), _ => Candidate {
+      x: F64(rng.below(side)) * unit,
+      y: -F64(rng.below(side)) * unit,
       weight: F64(rng.below(6).pow(3)),
     })
 
@@ -73,6 +73,13 @@ test checksum {
   3         => 15669301552826822422
   17        => 12524448882984495754
   1_000_000 => 11857294931536151678
+}
+
+test "seeds give the same in decimal units, and at the smallest and largest coordinates" {
+  expect checksum(17, 0.1) == 4419442542763348440
+  expect checksum(17, 6.25e13) == 12524448882984495754
+  expect checksum(17, F64.from_bits(1)) == 12524448882984495754
+  expect checksum(17, F64.from_bits(1), [Candidate { x: 1e15, y: -1e15 }]) == 895502004753931615
 }
 
 test "a survey that ran out of reserves is picked up where it was left" (seed: Int) {

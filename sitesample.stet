@@ -36,6 +36,8 @@ pub type Sample {
 }
   // No site is listed twice, so one that was inaccessible never comes back.
   claim (@sites + @reserves + @inaccessible).all_distinct(site => site.index)
+  // Nobody is sent beyond the limit on coordinates, where a position stands for a missing one.
+  claim every site in @sites + @reserves { -1e15 <= site.x <= 1e15 and -1e15 <= site.y <= 1e15 }
 
 // Why a site can't be replaced.
 pub type ReplaceError = not_in_sample(Int) | no_reserves_left

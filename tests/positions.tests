@@ -1,5 +1,6 @@
 // Checks the limit on coordinates, which keeps out the markers that stand for a missing position.
-import sitesample { Candidate, inclusion_chances }
+import random
+import sitesample { Candidate, DrawError, inclusion_chances }
 import ./maps { indexes, seeded }
 
 fn plots_and_missing(weight: F64) -> List<Candidate> {
@@ -36,4 +37,47 @@ test "a map is refused if its largest coordinate would blur its smallest" {
 
   sample = seeded(far_and_tiny(1e15), 3, 1)
   expect indexes(sample.sites).sorted() == [0, 1, 4] and sample.score().is_near(0.08, 1e-9)
+}
+
+const allowed: List<F64> = [0.0, 5e-324, -9999.0, 1e15, -1e15]
+const too_far: List<F64> = [1e15 + 0.125, -1e15 - 0.125, 1e20, -3.4e38, -F64.max_value()]
+const not_finite: List<F64> = [F64.nan(), F64.infinity(), -F64.infinity()]
+const good_weights: List<F64> = [0.0, -0.0, 5e-324, 1.0]
+const bad_weights: List<F64> = [-1.0, F64.nan(), F64.infinity()]
+
+fn plain_refusal(candidates: [Candidate]) -> DrawError? {
+  for index, candidate in candidates {
+    for value in [candidate.x, candidate.y] {
+      if not value.is_finite() or (candidate.weight > 0.0 and too_far.has(value)) {
+        return :bad_coordinates(index)
+      }
+    }
+
+    if not good_weights.has(candidate.weight) { return :bad_weight(index) }
+  }
+
+  none
+}
+
+fn mostly(usual: [F64], rare: [F64], edit rng: random.Rng) -> F64 {
+  rng.choice(if rng.below(6) == 0 { rare } else { usual }) else panic("neither list is empty")
+}
+
+test "the first bad candidate is reported, and a map with none is drawn" (seed: Int) {
+  var rng = random.new(seed)
+  for _ in 0..20 {
+    candidates = List.filled_by(1 + rng.below(4), _ => Candidate {
+      x: mostly(allowed, too_far + not_finite, edit rng),
+      y: mostly(allowed, too_far + not_finite, edit rng),
+      weight: mostly(good_weights, bad_weights, edit rng),
+    }) + [Candidate { x: 1.0, y: 1.0 }]
+
+    if plain_refusal(candidates) is some(error) {
+      expect seeded(candidates, 1, seed) fails error
+      expect inclusion_chances(candidates, 1) fails error
+    } else {
+      expect seeded(candidates, 1, seed) succeeds
+      expect inclusion_chances(candidates, 1) succeeds
+    }
+  }
 }

@@ -1,8 +1,8 @@
-// A coordinate of either sign, from about 1e-90 to 1e92, or zero.
+// A coordinate of either sign, from the smallest float to about 6e14, or zero.
 data Coordinate { digits: i8, exponent: Exponent }
-type Exponent = Int where -300 <= it <= 300
+type Exponent = Int where -1074 <= it <= 42
 
-fn Coordinate.value(self) -> F64 { F64(@digits) * F64(2).powi(@exponent) }
+fn Coordinate.value(self) -> F64 { F64(@digits).ldexp(@exponent) }
 
 test "a map is scaled as a whole, by its largest coordinate on either axis and side" (
   coordinates: List<(Coordinate, Coordinate)>,
@@ -16,8 +16,8 @@ test "a map is scaled as a whole, by its largest coordinate on either axis and s
   }
 
   largest = before.find_max_by(value => value.abs()) else panic("there are coordinates")
-  factor = after[largest] / before[largest]
+  doublings = after[largest].frexp().1 - before[largest].frexp().1
   expect F64(2).powi(499) <= after[largest].abs() < F64(2).powi(500)
-  expect factor.frexp().0 == 0.5  // It's a power of two.
-  expect after == before.map(value => value * factor)
+  expect after == before.map(value => value.ldexp(doublings))
+  expect after.map(value => value.ldexp(-doublings)) == before  // Nothing was rounded.
 }

@@ -1,5 +1,6 @@
 import random
 
+// The points are on the rescaled map, where a coordinate at the limit is about 3e150.
 fn lined_up(points: [Point], seed: Int) -> List<Entry> {
   var entries =
     List.filled_by(points.size, index => Entry { index, point: points[index], length: 1 })

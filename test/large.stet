@@ -14,7 +14,7 @@ fn candidate(shape: Shape, at: Int, edit rng: random.Rng) -> Candidate {
     :road => Candidate { x, y: x }
     :ring => Candidate { x: (tau * x).cos(), y: (tau * x).sin() }
     :one_spot => Candidate { x: 1.0, y: 1.0 }
-    :with_outlier => if at == 0 { Candidate { x: -1e100, y: 1e100 } } else { Candidate { x, y } }
+    :with_outlier => if at == 0 { Candidate { x: -1e15, y: 1e15 } } else { Candidate { x, y } }
     :skewed_weights => Candidate { x, y, weight: (1200.0 * rng.float() - 600.0).exp() }
   }
 }

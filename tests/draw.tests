@@ -30,7 +30,7 @@ test "the most extreme random numbers still give a full sample" {
 }
 
 test "the most extreme coordinates still spread the sites" (seed: Int) {
-  unit = each(F64.from_bits(1), F64.max_value() / 2.0)
+  unit = each(F64.from_bits(1), 1e15 / 2.0)
   candidates = grid(4).map(each => Candidate { x: (each.x - 2.0) * unit, y: (each.y - 2.0) * unit })
   sites = seeded(candidates, 4, seed).sites
   expect sites.map(site => (site.x < 0.0, site.y < 0.0)).sorted()

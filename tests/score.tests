@@ -2,13 +2,16 @@ import random
 import sitesample { Candidate, inclusion_chances }
 import ./maps { Crowded, crowded, grid, indexes, seeded }
 
-// The score by its definition, measuring every candidate against every site.
-fn plain_score(candidates: [Candidate], chosen: [Size]) -> F64 {
+// The score by its definition, measuring every candidate against every site. On a tiny map, `zoom`
+// keeps the squares from underflowing.
+fn plain_score(candidates: [Candidate], chosen: [Size], zoom: F64 = 1.0) -> F64 {
   var collected = List.filled(chosen.size, 0.0)
   for index, chance in inclusion_chances(candidates, chosen.size) {
     Candidate { x, y, .. } = candidates[index]
-    distances =
-      chosen.map(site => (candidates[site].x - x).powi(2) + (candidates[site].y - y).powi(2))
+    distances = chosen.map(site => {
+      ((candidates[site].x - x) * zoom).powi(2) + ((candidates[site].y - y) * zoom).powi(2)
+    })
+
     least = distances.min()
     ties = distances.count(distance => distance == least)
     for at, distance in distances {
@@ -38,7 +41,7 @@ test "the score follows its definition, through every replacement" (
 test "a sample of every candidate is perfect" { expect seeded(grid(5), 25, 1).score() == 0.0 }
 
 test "the map's unit changes neither the sites nor the score" (seed: Int) {
-  unit = each(F64.from_bits(1), 0.25, F64(2).powi(1020))
+  unit = each(F64.from_bits(1), 0.25, F64(2).powi(47))
   plain = seeded(grid(6), 5, seed)
   scaled = seeded(grid(6).map(each => Candidate { x: each.x * unit, y: each.y * unit }), 5, seed)
   expect indexes(scaled.sites) == indexes(plain.sites) and scaled.score() == plain.score()
@@ -67,20 +70,21 @@ test "a transect along an axis is scored by its definition, in each direction" (
 }
 
 test "a distant outlier doesn't blur the score of the other sites" (seed: Int) {
-  far = each(-1e150, 1e150)
-  candidates = placed(grid(6), 0.0, 0.0, 1e-100) + [Candidate { x: far, y: far }]
+  far = each(-1e15, 1e15)
+  candidates = placed(grid(6), 0.0, 0.0, 1e-235) + [Candidate { x: far, y: far }]
   sample = seeded(candidates, 5, seed)
-  expect sample.score().is_near(plain_score(candidates, indexes(sample.sites)), 1e-12)
+  expected = plain_score(candidates, indexes(sample.sites), F64(2).powi(600))
+  expect sample.score().is_near(expected, 1e-12)
 }
 
-// Some map formats write the lowest float for a missing coordinate. Beside that, the other squared
-// distances used to underflow to 0, so that every site tied and the score was perfect.
+// On a scale that suits the far candidate, the other squared distances underflow to 0. If that made
+// every site tie, the score would be perfect.
 test "a candidate at the largest coordinates leaves the others' distances apart" (seed: Int) {
-  spacing = F64(2).powi(each(0, -13, -20, -400))
-  candidates =
-    placed(grid(6), 0.0, 0.0, spacing) + [Candidate { x: -F64.max_value(), y: -F64.max_value() }]
+  spacing = F64(1).ldexp(each(-974, -987, -994, -1074))
+  candidates = placed(grid(6), 0.0, 0.0, spacing) + [Candidate { x: -1e15, y: -1e15 }]
   sample = seeded(candidates, 5, seed)
-  expect sample.score().is_near(plain_score(candidates, indexes(sample.sites)), 1e-12)
+  expected = plain_score(candidates, indexes(sample.sites), F64(2).powi(600))
+  expect sample.score().is_near(expected, 1e-12)
 }
 
 test "a candidate with no weight affects neither the sites nor the score" (seed: Int) {

@@ -2,7 +2,6 @@
 
 ## Open questions about the spec
 - **Should nearly equal distances tie in the score?** Today only those that are exactly equal as floats do, so rounding breaks the ties on a grid with a spacing of 0.1. Against the same sites with a spacing of 1, the score is off by 28% on average on an 8 by 8 grid, 4% on 32 by 32 and 0.5% on 128 by 128. A tolerance would mend that, and would change those maps' scores but no samples.
-- **Should a missing position be refused?** Some map formats write one as -3.4e38 or -1.8e308. We take any finite coordinate as a real place, so such a candidate can be chosen.
 
 ## Rules that must always hold
 1. I get exactly the number of sites that I asked for, and no site twice, even when coordinates coincide.
@@ -11,7 +10,8 @@
 4. The sites don't clump: each quadrant gets its share, and coverage stays even if I stop early or add reserves in order.
 5. An inaccessible site is replaced by the next unused reserve, and the rest of my sample stays put.
 6. The score tells me truly how evenly my current sites represent the candidates.
-7. The same candidates and random numbers give me the same sample.
+7. The same candidates and random numbers give me the same sample. Every draw that's accepted gives the same sites, reserves and chances as it did in earlier versions.
+8. I'm never given a site or a reserve with a coordinate below -1e15 or above 1e15.
 
 ## Other rules
 - Weights are relative, and chances are capped at 1. Weights that are already chances, and add up to the sample size, stay as they are.
@@ -20,9 +20,9 @@
 - Chances are whole multiples of 2^-52. A positive weight gets at least that, however small it is, so a chance can be off by about that much for each candidate, and equal weights can get chances that differ by as much. Reserves with the smallest chance come in an order that ignores their weights.
 - The lightest of the other candidates pay for that smallest chance, since keeping what seeds give matters more than chances that small. With a million weights of 1e-300, one of 1 and three of 1e-10, in a sample of one, two of the three get just 2^-52, and lose their place at the head of the reserves.
 - A candidate with zero weight affects neither the quadrants nor the score, but its coordinates still have to be finite.
+- A refusal names the first bad candidate in the list. If its coordinates and its weight are both bad, the error is `bad_coordinates`. The limit of 1e15 doesn't apply to a weight that's negative or isn't a number, so those give `bad_weight`.
 - Each quadrant is trimmed to the square around its own candidates, from their lowest x and y, before it's divided. Candidates that coincide are put in a random order.
 - The next reserve is the next in the list, wherever it is, and not the nearest to the site that it replaces.
 - A reserve's `chance` is the one that it had of being a main site. Chances aren't adjusted after a replacement, and the score goes on using the original ones.
 - In the score, a candidate that's equally near several sites is shared equally among them.
-- Coordinates that are less than about 1e-458 of the map's largest are rounded, so candidates there can count as coinciding.
 - Reordering the candidates can change which sample a seed gives, but not the chances, apart from their rounding to 2^-52.

@@ -10,6 +10,7 @@ import ./src/quadrants
 import ./src/steps
 
 // A place that could be sampled: `Candidate { x, y, weight }`. The weight is 1 if it's left out.
+// With a positive weight, x and y have to be from -1e15 to 1e15.
 pub type Candidate = frame.Candidate
 
 // Why a sample can't be drawn.

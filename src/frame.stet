@@ -3,6 +3,9 @@
 import ./chances { Length, step }
 import ./plane { Point }
 
+// A coordinate that's further than this from 0, such as -3.4e38, marks a missing position.
+const coordinate_limit = 1e15
+
 // A place that could be sampled. x and y are on a flat map, in the same unit. A candidate's chance
 // is in proportion to its weight, and one with a weight of 0 is never chosen.
 pub data Candidate { x: F64, y: F64, weight: F64 = 1.0 }
@@ -18,7 +21,8 @@ pub type DrawError =
 DrawError is Shown {
   fn text(self) -> Text {
     match self {
-      :bad_coordinates(index) => "the candidate at index {index} has a coordinate that isn't finite"
+      :bad_coordinates(index) =>
+        "the candidate at index {index} has a coordinate that isn't a number from -1e15 to 1e15"
       :bad_weight(index) => "the candidate at index {index} has a negative or non-finite weight"
       :size_below_one => "a sample needs at least one site"
       :negative_reserves => "the number of reserves is negative"
@@ -36,6 +40,9 @@ pub spec fn is_usable(candidate: Candidate) -> Bool {
     and candidate.y.is_finite()
     and candidate.weight.is_finite()
     and candidate.weight >= 0.0
+    and if candidate.weight > 0.0 {
+      -1e15 <= candidate.x <= 1e15 and -1e15 <= candidate.y <= 1e15
+    }
 }
 
 pub spec fn eligible_count(candidates: [Candidate]) -> Int {
@@ -98,7 +105,12 @@ fn eligible_indexes(candidates: [Candidate]) -> List<Size> fails DrawError {
 
   var indexes = List<Size>()
   for index, candidate in candidates {
-    if not (candidate.x.is_finite() and candidate.y.is_finite()) { fail :bad_coordinates(index) }
+    // A candidate with no weight is never visited, so any finite position will do.
+    limit = if candidate.weight > 0.0 { coordinate_limit } else { F64.max_value() }
+    if not (candidate.x.abs() <= limit and candidate.y.abs() <= limit) {
+      fail :bad_coordinates(index)
+    }
+
     if not (candidate.weight.is_finite() and candidate.weight >= 0.0) { fail :bad_weight(index) }
     if candidate.weight > 0.0 { indexes.push(index) }
   }

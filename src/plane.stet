@@ -41,9 +41,9 @@ pub fn Bounds.closest_to(self, point: Point) -> Point {
   Point { x: point.x.clamp(@low.x, @high.x), y: point.y.clamp(@low.y, @high.y) }
 }
 
-// Enlarges or shrinks a map until its largest coordinate is near 2^500. There a squared distance
-// can't overflow, and is as far as it can be from underflowing. The factor is a power of two, so
-// distances that were equal stay equal.
+// Enlarges a map until its largest coordinate is near 2^500. There even the smallest distance can
+// be halved exactly, and a squared distance is as far as it can be from underflowing without a risk
+// of overflow. The factor is a power of two, so nothing is rounded.
 pub fn rescaled(points: [Point]) -> List<Point> {
   claim result.size == points.size
 

@@ -4,7 +4,7 @@ fn draw_message(error: DrawError) -> Text { "{error}" }
 fn replace_message(error: ReplaceError) -> Text { "{error}" }
 
 test draw_message {
-  :bad_coordinates(7)    => "the candidate at index 7 has a coordinate that isn't finite"
+  :bad_coordinates(7)    => "the candidate at index 7 has a coordinate that isn't a number from -1e15 to 1e15"
   :bad_weight(7)         => "the candidate at index 7 has a negative or non-finite weight"
   :size_below_one        => "a sample needs at least one site"
   :negative_reserves     => "the number of reserves is negative"

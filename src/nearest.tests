@@ -1,23 +1,26 @@
 import random
 
+// Works in whole numbers, so that nothing is rounded.
 fn plain_nearest(points: [(Int, Int)], x: Int, y: Int) -> List<Size> {
-  distances = points.map(((across, up)) => (across - x).pow(2) + (up - y).pow(2))
+  squares = points.map(((across, up)) => i128((across - x).pow(2) + (up - y).pow(2)))
+  least = squares.min() else return []
   var indexes = List<Size>()
-  for index, distance in distances {
-    if distance == distances.min() { indexes.push(index) }
+  for index, square in squares {
+    if square * 1_000_000.pow(2) <= least * 1_000_001.pow(2) { indexes.push(index) }
   }
 
   indexes
 }
 
 test "the tree finds every nearest point, as measuring them all does" (count: u8, seed: Int) {
-  side = each(3, 12, 1000)                         // A small map has many ties.
+  side = each(3, 12, 1000)  // A small map has many ties.
   unit = F64(1).ldexp(each(0, -453, -540, -1074))  // The last two would underflow when squared.
+  away = each(0, 3_456_789)  // From there, points that are 3 units further tie.
   var rng = random.new(seed)
   points = List.filled_by(count, _ => (rng.below(side), rng.below(side)))
   tree = Tree(points.map(((x, y)) => Point { x: F64(x) * unit, y: F64(y) * unit }))
   for _ in 0..10 {
-    (x, y) = (rng.between(-2, side + 1), rng.between(-2, side + 1))
+    (x, y) = (away + rng.between(-2, side + 1), rng.between(-2, side + 1))
     expect tree.nearest(Point { x: F64(x) * unit, y: F64(y) * unit }).sorted()
       == plain_nearest(points, x, y)
   }

@@ -1,21 +1,22 @@
+import math { tau }
 import random
 import sitesample { Candidate, inclusion_chances }
 import ./maps { Crowded, crowded, grid, indexes, seeded }
 
-// The score by its definition, measuring every candidate against every site. On a tiny map, `zoom`
-// keeps the squares from underflowing.
-fn plain_score(candidates: [Candidate], chosen: [Size], zoom: F64 = 1.0) -> F64 {
+// The score by its definition, measuring every candidate against every site.
+fn plain_score(candidates: [Candidate], chosen: [Size]) -> F64 {
+  zoom = F64(2).powi(600)  // This gives even the smallest distances their full precision.
   var collected = List.filled(chosen.size, 0.0)
   for index, chance in inclusion_chances(candidates, chosen.size) {
     Candidate { x, y, .. } = candidates[index]
     distances = chosen.map(site => {
-      ((candidates[site].x - x) * zoom).powi(2) + ((candidates[site].y - y) * zoom).powi(2)
+      ((candidates[site].x - x) * zoom).hypot((candidates[site].y - y) * zoom)
     })
 
-    least = distances.min()
-    ties = distances.count(distance => distance == least)
-    for at, distance in distances {
-      if distance == least { collected[at] += chance / F64(ties) }
+    least = distances.min() else panic("a sample has a site")
+    are_tied = distances.map(distance => distance - least <= least / 1_000_000.0)
+    for at, is_tied in are_tied {
+      if is_tied { collected[at] += chance / F64(are_tied.count(each => each)) }
     }
   }
 
@@ -61,6 +62,39 @@ test "where the map lies changes neither the sites nor the score" (seed: Int) {
   expect moved.score().is_near(plain_score(candidates, indexes(moved.sites)), 1e-12)
 }
 
+// The sites are scored on the grid in whole numbers too, where no rounding can break a tie.
+test "a grid's ties hold in any unit, from any origin and at any angle" (seed: Int) {
+  var rng = random.new(seed)
+  spacing = each(0.1, 0.3048, 1.0 / 3600.0, F64(10).pow(307.0 * rng.float() - 300.0))
+  spacings_away = each(0.0, F64(10).pow(6.9 * rng.float()), 1e7 - 20.0)
+  origin = spacing * spacings_away * if rng.below(2) == 0 { 1.0 } else { -1.0 }
+  angle = each(0.0, tau * rng.float())
+  plain = grid(8)
+  turned = plain.map(each => Candidate {
+    x: each.x * angle.cos() - each.y * angle.sin(),
+    y: each.x * angle.sin() + each.y * angle.cos(),
+  })
+
+  sample = seeded(placed(turned, origin, origin * rng.float(), spacing), rng.between(2, 20), seed)
+  expect sample.score().is_near(plain_score(plain, indexes(sample.sites)), 1e-12)
+}
+
+// Each spot has three candidates, which are moved a little or not at all. So distances fall on both
+// sides of the limit, and some sites are a hair away from a candidate at another site's own spot.
+test "the score follows its definition where distances nearly tie" (seed: Int) {
+  var rng = random.new(seed)
+  shift = each(1e-12, 1e-6, 5e-6)
+  unit = each(1.0, 1e-300)
+  moved = (grid(5) + grid(5) + grid(5)).map(each => {
+    by = shift * F64(rng.below(2))
+    Candidate { x: each.x + by * rng.float(), y: each.y + by * rng.float() }
+  })
+
+  candidates = placed(moved, 0.0, 0.0, unit) + [Candidate { x: each(3e6 * unit, 1e15), y: 0.0 }]
+  sample = seeded(candidates, rng.between(2, 60), seed)
+  expect sample.score().is_near(plain_score(candidates, indexes(sample.sites)), 1e-12)
+}
+
 test "a transect along an axis is scored by its definition, in each direction" (seed: Int) {
   (east, north) = each((0.0, 1.0), (0.0, -1.0), (1.0, 0.0), (-1.0, 0.0))
   candidates =
@@ -73,8 +107,7 @@ test "a distant outlier doesn't blur the score of the other sites" (seed: Int) {
   far = each(-1e15, 1e15)
   candidates = placed(grid(6), 0.0, 0.0, 1e-235) + [Candidate { x: far, y: far }]
   sample = seeded(candidates, 5, seed)
-  expected = plain_score(candidates, indexes(sample.sites), F64(2).powi(600))
-  expect sample.score().is_near(expected, 1e-12)
+  expect sample.score().is_near(plain_score(candidates, indexes(sample.sites)), 1e-12)
 }
 
 // On a scale that suits the far candidate, the other squared distances underflow to 0. If that made
@@ -83,8 +116,7 @@ test "a candidate at the largest coordinates leaves the others' distances apart"
   spacing = F64(1).ldexp(each(-974, -987, -994, -1074))
   candidates = placed(grid(6), 0.0, 0.0, spacing) + [Candidate { x: -1e15, y: -1e15 }]
   sample = seeded(candidates, 5, seed)
-  expected = plain_score(candidates, indexes(sample.sites), F64(2).powi(600))
-  expect sample.score().is_near(expected, 1e-12)
+  expect sample.score().is_near(plain_score(candidates, indexes(sample.sites)), 1e-12)
 }
 
 test "a candidate with no weight affects neither the sites nor the score" (seed: Int) {

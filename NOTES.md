@@ -1,7 +1,7 @@
 # Notes
 
 ## Open questions about the spec
-- **Should nearly equal distances tie in the score?** Today only those that are exactly equal as floats do, so rounding breaks the ties on a grid with a spacing of 0.1. Against the same sites with a spacing of 1, the score is off by 28% on average on an 8 by 8 grid, 4% on 32 by 32 and 0.5% on 128 by 128. A tolerance would mend that, and would change those maps' scores but no samples.
+None.
 
 ## Rules that must always hold
 1. I get exactly the number of sites that I asked for, and no site twice, even when coordinates coincide.
@@ -12,6 +12,7 @@
 6. The score tells me truly how evenly my current sites represent the candidates.
 7. The same candidates and random numbers give me the same sample. Every draw that's accepted gives the same sites, reserves and chances as it did in earlier versions.
 8. I'm never given a site or a reserve with a coordinate below -1e15 or above 1e15.
+9. Sites that are equally near a candidate on a regular grid share it equally, whatever the grid's unit and origin, so long as its spacing is at least a ten-millionth of its largest coordinate.
 
 ## Other rules
 - Weights are relative, and chances are capped at 1. Weights that are already chances, and add up to the sample size, stay as they are.
@@ -24,5 +25,5 @@
 - Each quadrant is trimmed to the square around its own candidates, from their lowest x and y, before it's divided. Candidates that coincide are put in a random order.
 - The next reserve is the next in the list, wherever it is, and not the nearest to the site that it replaces.
 - A reserve's `chance` is the one that it had of being a main site. Chances aren't adjusted after a replacement, and the score goes on using the original ones.
-- In the score, a candidate that's equally near several sites is shared equally among them.
+- In the score, a site ties with a candidate's nearest if it's further by no more than one part in a million of the nearest distance, and the tied sites share the candidate equally. README.md has the details.
 - Reordering the candidates can change which sample a seed gives, but not the chances, apart from their rounding to 2^-52.

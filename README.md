@@ -44,13 +44,15 @@ demo/main.stet plans a survey of a lake, and prints its map.
 
 **To pick a survey up later,** draw again with the same candidates, size and seed, and repeat your replacements in order. If you've run out of reserves, ask for more: the main sites and the earlier reserves stay the same.
 
-**The score** gives each candidate's chance to its nearest site, and is the mean squared difference between what a site collects and 1. So 0 is perfect. On evenly scattered candidates, expect about 0.13, where a simple random sample gets about 0.3. Give a regular grid in whole numbers, such as meters. With a spacing like 0.1, rounding decides which of two equally near sites gets a candidate, and on a small grid that can double the score.
+**The score** gives each candidate's chance to its nearest site, and is the mean squared difference between what a site collects and 1. So 0 is perfect. On evenly scattered candidates, expect about 0.13, where a simple random sample gets about 0.3.
+
+**Ties.** A site ties with a candidate's nearest site if it's further by no more than one part in a million of that nearest distance, and the tied sites share the candidate equally. Each site is measured against the nearest alone, so ties don't chain. A candidate at a site's own spot is shared only among the sites at exactly that spot. Rounding may decide a distance that falls right on the limit. So a regular grid can have any unit and origin, so long as its spacing is at least a ten-millionth of its largest coordinate.
 
 **Missing positions.** A candidate with positive weight needs an x and a y from -1e15 to 1e15, so a marker such as -3.4e38 is refused, with `bad_coordinates` and the candidate's index. A marker inside the limit, such as -9999, is taken as a real place. To leave a candidate out without renumbering the rest, give it a weight of 0, and it may then have any finite coordinates.
 
 **Failures.** `draw` and `inclusion_chances` fail with a `DrawError` for a coordinate or weight that isn't finite, a coordinate beyond that limit, a negative weight, a size below 1, negative reserves, or more sites and reserves than there are candidates with weight. `replace` fails with a `ReplaceError` if that candidate isn't one of the sites to visit, or no reserves are left. A random number outside its range panics.
 
-**Speed.** With a million candidates, a draw takes about a second, and so does a score. A score is slower if many different positions are each about equally far from all the sites, as in the middle of a ring of them. With 1,000 sites, that takes about 5 s.
+**Speed.** With a million candidates, a draw takes about a second, and so does a score. A score is slower if many different positions are each about equally far from all the sites, as in the middle of a ring of them, or a million times further away than the sites are from each other. With 1,000 sites, that takes up to about 13 s. The same goes for positions that are that far from a large, tight cluster of sites.
 
 ## What's proved
 These hold for any random numbers, in every call that returns.
@@ -84,8 +86,9 @@ These stop short of the map. That the line follows it, with each candidate in it
 - That each quadrant, at every level, is one stretch of the line and gets its share. That's checked on grids, and against a plain version on scattered, clustered, coinciding and thin maps.
 - That coverage stays even if you stop early or add reserves.
 - The score, against its definition, including on projected coordinates of either sign, on transects and beside distant outliers.
+- Which sites tie: on grids of any unit, origin and angle against the same grid in whole numbers, and on maps whose distances fall on both sides of the limit.
 - That a seed gives the same sample again, and that more reserves leave the earlier sites alone. tests/seeds.tests pins what 1,610 surveys give, so that a later version can't move a crew's sites unnoticed.
-- That a score stays quick at any scale, beside any outlier, and with crowds of coinciding candidates (test/score_speed.stet).
+- That a score stays quick at any scale, beside any outlier, on grids, and with crowds of coinciding candidates (test/score_speed.stet).
 - Which error a refusal gives, and that it names the first bad candidate.
 - That valid input causes no panic or endless loop, including extreme coordinates and weights, and a million candidates.
 

@@ -3,7 +3,7 @@
 import ./plane { Bounds, Point }
 
 // The middle node of a range is the root of that range, and has a subtree on each side of it.
-pub type Tree { nodes: List<Node> }
+pub type Tree { nodes: List<Node>, points: List<Point> }
 
 // `index` is the point's position in the list that was given, and `bounds` covers the subtree.
 type Node { index: Size, point: Point, bounds: Bounds }
@@ -14,8 +14,13 @@ type Search {
   target: Point,
   zoom: F64,
   least_square: F64 = F64.max_value(),
-  indexes: List<Size> = [],  // The points that tie for nearest so far.
+  indexes: List<Size> = [],  // The points that tied when they were met, though some may not now.
 }
+
+// A point ties with the nearest if it's further by no more than this share of the nearest's
+// distance. So rounding doesn't break the ties on a grid with a spacing such as 0.1.
+const tolerance = 1e-6
+const tie_discount = 1.0 / (1.0 + tolerance).powi(2)
 
 // A smaller square than this may have underflowed. A search that meets one is begun again with
 // `close_zoom`, where no distance underflows and none that small overflows.
@@ -29,7 +34,7 @@ pub fn Tree.new(points: [Point]) -> Tree {
   })
 
   arrange(edit nodes)
-  Tree { nodes }
+  Tree { nodes, points }
 }
 
 fn arrange(edit nodes: [Node]) {
@@ -56,8 +61,15 @@ pub fn Tree.nearest(self, target: Point) -> List<Size> {
     search.visit(@nodes)
   }
 
-  search.indexes
+  // The nearest is known only now, so measure against that.
+  var tied = replace(edit search.indexes, [])
+  tied.retain(index => search.ties(search.squared_distance(@points[index])))
+  tied
 }
+
+// Whether a point at this squared distance ties with the nearest so far, or beats it. Enlarging
+// `least_square` instead could overflow, and then nothing would be ruled out.
+fn Search.ties(self, square: F64) -> Bool { square * tie_discount <= @least_square }
 
 fn Search.needs_zoom(self) -> Bool { @zoom == 1.0 and @least_square < least_clear_square }
 
@@ -73,18 +85,19 @@ fn Search.visit(edit self, nodes: [Node]) {
   // Searching the nearer side first usually rules out the other.
   var near = nodes[..middle], far = nodes[middle + 1..]
   if @reach(far) < @reach(near) { (near, far) = (far, near) }
-  if @reach(near) <= @least_square { @visit(near) }
-  if @reach(far) <= @least_square { @visit(far) }
+  if @ties(@reach(near)) { @visit(near) }
+  if @ties(@reach(far)) { @visit(far) }
 }
 
 fn Search.consider(edit self, node: Node) {
   square = @squared_distance(node.point)
-  if square < @least_square {
-    @least_square = square
-    @indexes.clear()
-  }
+  if not @ties(square) { return }
 
-  if square == @least_square { @indexes.push(node.index) }
+  // If this point leaves the nearest so far out of the tie, it leaves all the others out too.
+  previous = @least_square
+  if square < previous { @least_square = square }
+  if not @ties(previous) { @indexes.clear() }
+  @indexes.push(node.index)
 }
 
 // No point in the subtree has a smaller squared distance from the target than this.

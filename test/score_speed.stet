@@ -37,10 +37,22 @@ fn check_scales(edit rng: random.Rng) {
   }
 }
 
+// On a grid, many candidates have sites that tie.
+fn check_grids(edit rng: random.Rng) {
+  for origin in [0.0, 500_000.0] {
+    candidates = List.filled_by(count, at => {
+      Candidate { x: origin + F64(at % 300) / 10.0, y: origin + F64(at / 300) / 10.0 }
+    })
+
+    check_speed(drawn(candidates, edit rng), "a grid in tenths from {origin}")
+  }
+}
+
 // Crowds that are too light to get a site, at spots from which a ring of sites all look about as
 // near: in its middle, or very far away. They're shuffled in among the other candidates.
 fn check_crowds(edit rng: random.Rng) {
-  for (radius, distance) in [(1.0, 0.0), (1.0, 1e-9), (1e-5, 1e15), (1e-23, 1e15), (1e-293, 1e15)] {
+  rings = [(1.0, 0.0), (1.0, 1e-9), (1.0, 1e7), (1e-5, 1e15), (1e-23, 1e15), (1e-293, 1e15)]
+  for (radius, distance) in rings {
     for crowds in [1, 10] {
       var candidates = List.filled_by(count, _ => on_circle(radius, edit rng))
       for _ in 0..crowds {
@@ -75,6 +87,7 @@ fn check_replaced_no_data(side: F64, edit rng: random.Rng) {
 fn main() {
   var rng = random.new(1)
   check_scales(edit rng)
+  check_grids(edit rng)
   check_crowds(edit rng)
   for side in [1e-289, 1e4] { check_replaced_no_data(side, edit rng) }
 }

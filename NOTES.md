@@ -13,6 +13,11 @@ None.
 7. The same candidates and random numbers give me the same sample. Every draw that's accepted gives the same sites, reserves and chances as it did in earlier versions.
 8. I'm never given a site or a reserve with a coordinate below -1e15 or above 1e15.
 9. Sites that are equally near a candidate on a regular grid share it equally, whatever the grid's unit and origin, so long as its spacing is at least a ten-millionth of its largest coordinate.
+10. Each stratum always has exactly its requested number of different sites, all its own and none with zero weight, whatever I replace.
+11. Wherever I stop in a survey's visiting order, each stratum has had its share, rounded up or down.
+12. No analysis weight is below 1, and a stratum's add up to its number of candidates with weight, apart from rounding. An ordinary sample counts as one stratum.
+13. Each stratum gets what an ordinary draw would give from the next random numbers, if the other strata's candidates had zero weight. So rules 1 to 5 hold within each stratum, and changing one's size or reserves moves no other's sites. Rules 6 to 9 hold for the whole survey too.
+14. A refused draw uses no random numbers, and a refused replacement changes nothing. A stratum never borrows another's reserves.
 
 ## Other rules
 - Weights are relative, and chances are capped at 1. Weights that are already chances, and add up to the sample size, stay as they are.

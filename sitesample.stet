@@ -2,6 +2,7 @@
 
 pub module
 
+import ./src/analysis
 import ./src/balance
 import ./src/chances
 import ./src/frame { Entry }
@@ -144,6 +145,12 @@ pub fn Sample.replace(edit self, index: Int) -> Site fails ReplaceError {
 // Scores how evenly the current sites represent the candidates. 0 is perfect, and lower is better.
 // Each call goes through all the candidates.
 pub fn Sample.score(self) -> F64 { balance.score(@line, Set.of(@sites.map(site => site.index))) }
+
+// Returns how many candidates each current site stands for, in visiting order. None is below 1, and
+// they add up to the number of candidates with weight, including those that were inaccessible.
+pub fn Sample.analysis_weights(self) -> List<F64> {
+  analysis.weights(@sites.map(site => site.chance), @line.size)
+}
 
 // The site is one of the candidates, and that one's weight isn't zero.
 spec fn is_eligible(site: Site, candidates: [Candidate]) -> Bool {

@@ -35,3 +35,7 @@ pub fn counts_by_square(sites: [Site], side: F64) -> List<Int> {
 
   counts.values()
 }
+
+pub fn are_near(actual: [F64], expected: [F64]) -> Bool {
+  actual.size == expected.size and every at, value in actual { value.is_near(expected[at], 1e-9) }
+}

@@ -99,8 +99,7 @@ pub fn draw(
   }
 
   var line = frame.entries(candidates, size)
-  if reserves < 0 { fail :negative_reserves }
-  if reserves > line.size - size { fail :too_few_candidates(line.size) }
+  frame.check_counts(size, reserves, eligible: line.size)
 
   quadrants.line_up(edit line, next_random)
   start = luck.pick(next_random(), chances.step)

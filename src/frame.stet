@@ -75,8 +75,7 @@ pub fn entries(candidates: [Candidate], size: Int) -> List<Entry> fails DrawErro
   claim if succeeds { result.sum(entry => entry.length) == size * step }
 
   var indexes = eligible_indexes(candidates)
-  if size < 1 { fail :size_below_one }
-  if size > indexes.size { fail :too_few_candidates(indexes.size) }
+  check_counts(size, reserves: 0, eligible: indexes.size)
 
   indexes.sort_by(index => -candidates[index].weight)
   lengths = chances.share_out(indexes.map(index => candidates[index].weight), size)
@@ -105,15 +104,27 @@ fn eligible_indexes(candidates: [Candidate]) -> List<Size> fails DrawError {
 
   var indexes = List<Size>()
   for index, candidate in candidates {
-    // A candidate with no weight is never visited, so any finite position will do.
-    limit = if candidate.weight > 0.0 { coordinate_limit } else { F64.max_value() }
-    if not (candidate.x.abs() <= limit and candidate.y.abs() <= limit) {
-      fail :bad_coordinates(index)
-    }
-
-    if not (candidate.weight.is_finite() and candidate.weight >= 0.0) { fail :bad_weight(index) }
+    check_candidate(candidate, index)
     if candidate.weight > 0.0 { indexes.push(index) }
   }
 
   indexes
+}
+
+pub fn check_candidate(candidate: Candidate, index: Size) fails DrawError {
+  // A candidate with no weight is never visited, so any finite position will do.
+  limit = if candidate.weight > 0.0 { coordinate_limit } else { F64.max_value() }
+  if not (candidate.x.abs() <= limit and candidate.y.abs() <= limit) {
+    fail :bad_coordinates(index)
+  }
+
+  if not (candidate.weight.is_finite() and candidate.weight >= 0.0) { fail :bad_weight(index) }
+}
+
+// `eligible` is the number of candidates that have a positive weight.
+pub fn check_counts(size: Int, reserves: Int, eligible: Size) fails DrawError {
+  if size < 1 { fail :size_below_one }
+  if size > eligible { fail :too_few_candidates(eligible) }
+  if reserves < 0 { fail :negative_reserves }
+  if reserves > eligible - size { fail :too_few_candidates(eligible) }
 }

@@ -2,6 +2,8 @@
 
 pub module
 
+part src/survey
+
 import ./src/analysis
 import ./src/balance
 import ./src/chances

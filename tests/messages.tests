@@ -1,7 +1,8 @@
-import sitesample { DrawError, ReplaceError }
+import sitesample { DrawError, ReplaceError, SurveyError }
 
 fn draw_message(error: DrawError) -> Text { "{error}" }
 fn replace_message(error: ReplaceError) -> Text { "{error}" }
+fn survey_message(error: SurveyError) -> Text { "{error}" }
 
 test draw_message {
   :bad_coordinates(7)    => "the candidate at index 7 has a coordinate that isn't a number from -1e15 to 1e15"
@@ -14,4 +15,12 @@ test draw_message {
 test replace_message {
   :not_in_sample(7) => "the candidate at index 7 isn't one of the sites to visit"
   :no_reserves_left => "there are no reserves left"
+}
+
+test survey_message {
+  :empty_plan                             => "the plan has no strata"
+  :repeated_stratum("fen")                => `the stratum "fen" is in the plan twice`
+  :bad_candidate(:bad_weight(7))          => "the candidate at index 7 has a negative or non-finite weight"
+  :unknown_stratum(7)                     => "the candidate at index 7 has a stratum that isn't in the plan"
+  :bad_stratum("fen", :negative_reserves) => `in the stratum "fen", the number of reserves is negative`
 }

@@ -3,6 +3,7 @@
 part of sitesample
 
 import ./strata
+import ./turns
 
 // A place that could be sampled, and the name of its stratum:
 // `SurveyCandidate { stratum, x, y, weight }`. The rest is as for a `Candidate`.
@@ -13,6 +14,67 @@ pub type StratumPlan = strata.StratumPlan
 
 // Why a survey can't be drawn.
 pub type SurveyError = strata.SurveyError
+
+// A chosen candidate. `index` is its position in the whole list of candidates, and `chance` is the
+// chance that it had of being a main site.
+pub data SurveySite { stratum: Text, index: Size, x: F64, y: F64, chance: F64 }
+
+// One stratum's part of a survey.
+pub type Stratum {
+  pub readonly name: Text,
+  // Its sites to visit, in its own order.
+  pub readonly sites: List<SurveySite>,
+  // Its unused reserves, in the order to use them.
+  pub readonly reserves: List<SurveySite>,
+}
+
+pub type Survey {
+  // The strata, in the plan's order.
+  pub readonly strata: List<Stratum>,
+  // All the sites to visit, in an order that keeps each stratum's own. Wherever a crew stops, each
+  // stratum has had its share, rounded up or down.
+  pub readonly sites: List<SurveySite>,
+}
+
+// Draws the plan's strata in order. Each gets what `draw` would give from the next random numbers,
+// if the other strata's candidates had no weight. How many numbers that uses depends on neither the
+// size nor the reserves, so changing one stratum's moves no other's sites. A refusal uses none.
+pub fn draw_survey(
+  candidates: [SurveyCandidate],
+  plan: [StratumPlan],
+  next_random: fn() -> Fraction,
+) -> Survey fails SurveyError {
+  var drawn = List<Stratum>()
+  for at, members in strata.members(candidates, plan) {
+    drawn.push(draw_stratum(candidates, members, plan[at], next_random))
+  }
+
+  order = turns.in_order(drawn.map(stratum => stratum.sites.size))
+  sites = order.map(turn => drawn[turn.stratum].sites[turn.at])
+  Survey { strata: drawn, sites }
+}
+
+// Candidates with no weight don't affect a draw, so this leaves out all but the stratum's members.
+fn draw_stratum(
+  candidates: [SurveyCandidate],
+  members: [Size],
+  wanted: StratumPlan,
+  next_random: fn() -> Fraction,
+) -> Stratum {
+  StratumPlan { name, size, reserves } = wanted
+  own = members.map(index => candidates[index].plain())
+  sample = draw(own, size, reserves, next_random) catch _ { panic("the stratum was checked") }
+  Stratum {
+    name,
+    sites: sample.sites.map(site => in_survey(site, name, members)),
+    reserves: sample.reserves.map(site => in_survey(site, name, members)),
+  }
+}
+
+// Renumbers a site that was drawn from just the stratum's members.
+fn in_survey(site: Site, stratum: Str, members: [Size]) -> SurveySite {
+  SurveySite { stratum, index: members[site.index], x: site.x, y: site.y, chance: site.chance }
+}
 
 // Returns each candidate's chance of being a main site of its stratum. The plan's reserves are
 // ignored, even if a draw would refuse them.

@@ -1,6 +1,6 @@
 // Candidates, plans and helpers that the tests of surveys share.
 import random
-import sitesample { Candidate, StratumPlan, SurveyCandidate }
+import sitesample { Candidate, StratumPlan, Survey, SurveyCandidate, SurveySite }
 
 // A grid of 6 by 4, where candidates 0, 5, 10, 15 and 20 are marsh.
 pub fn park() -> List<SurveyCandidate> {
@@ -16,6 +16,13 @@ pub fn lake_and_pond() -> List<SurveyCandidate> {
     stratum = if at < 5 { "lake" } else { "pond" }
     SurveyCandidate { stratum, x: F64(at % 5), y: F64(at / 5), weight: weights[at] }
   })
+}
+
+// A grid of 5 by 4 in one stratum, and a candidate with neither a position nor a weight.
+pub fn field_with_lost_plot() -> List<SurveyCandidate> {
+  plots =
+    List.filled_by(20, at => SurveyCandidate { stratum: "all", x: F64(at % 5), y: F64(at / 5) })
+  plots + [SurveyCandidate { stratum: "lost", x: -3.4e38, y: -3.4e38, weight: 0.0 }]
 }
 
 pub fn plan_of(entries: [(Str, Int, Int)]) -> List<StratumPlan> {
@@ -53,3 +60,14 @@ pub fn only(name: Str, candidates: [SurveyCandidate]) -> List<Candidate> {
     Candidate { x: each.x, y: each.y, weight: if each.stratum == name { each.weight } else { 0.0 } }
   })
 }
+
+pub fn surveyed(candidates: [SurveyCandidate], plan: [StratumPlan], seed: Int) -> Survey {
+  var rng = random.new(seed)
+  sitesample.draw_survey(candidates, plan, () => rng.float())
+}
+
+pub fn park_survey() -> Survey {
+  surveyed(park(), plan_of([("forest", 4, 2), ("marsh", 2, 1)]), 1)
+}
+
+pub fn indexes(sites: [SurveySite]) -> List<Size> { sites.map(site => site.index) }

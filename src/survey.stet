@@ -3,7 +3,7 @@
 part of sitesample
 
 import ./strata
-import ./turns
+import ./turns { Turn }
 
 // A place that could be sampled, and the name of its stratum:
 // `SurveyCandidate { stratum, x, y, weight }`. The rest is as for a `Candidate`.
@@ -34,6 +34,11 @@ pub type Survey {
   // All the sites to visit, in an order that keeps each stratum's own. Wherever a crew stops, each
   // stratum has had its share, rounded up or down.
   pub readonly sites: List<SurveySite>,
+  // The sites that have been replaced, in any stratum, earliest first.
+  pub readonly inaccessible: List<SurveySite> = [],
+
+  // Where each of `sites` is in `strata`.
+  order: List<Turn>,
 }
 
 // Draws the plan's strata in order. Each gets what `draw` would give from the next random numbers,
@@ -51,7 +56,7 @@ pub fn draw_survey(
 
   order = turns.in_order(drawn.map(stratum => stratum.sites.size))
   sites = order.map(turn => drawn[turn.stratum].sites[turn.at])
-  Survey { strata: drawn, sites }
+  Survey { strata: drawn, sites, order }
 }
 
 // Candidates with no weight don't affect a draw, so this leaves out all but the stratum's members.
@@ -74,6 +79,25 @@ fn draw_stratum(
 // Renumbers a site that was drawn from just the stratum's members.
 fn in_survey(site: Site, stratum: Str, members: [Size]) -> SurveySite {
   SurveySite { stratum, index: members[site.index], x: site.x, y: site.y, chance: site.chance }
+}
+
+// Replaces an inaccessible site, given by its candidate's index, with its own stratum's next unused
+// reserve, and returns that. It takes the same place in the stratum's order and in the survey's.
+pub fn Survey.replace(edit self, index: Int) -> SurveySite fails ReplaceError {
+  place = @sites.find_where(site => site.index == index) else fail :not_in_sample(index)
+  turn = @order[place]
+  reserve = @strata[turn.stratum].use_reserve(turn.at)
+  @inaccessible.push(@sites[place])
+  @sites[place] = reserve
+  reserve
+}
+
+fn Stratum.use_reserve(edit self, at: Size) -> SurveySite fails ReplaceError {
+  if @reserves.is_empty() { fail :no_reserves_left }
+
+  reserve = @reserves.remove(0)
+  @sites[at] = reserve
+  reserve
 }
 
 // Returns each candidate's chance of being a main site of its stratum. The plan's reserves are

@@ -2,6 +2,7 @@
 
 part of sitesample
 
+import ./plane { Point }
 import ./strata
 import ./turns { Turn }
 
@@ -26,6 +27,9 @@ pub type Stratum {
   pub readonly sites: List<SurveySite>,
   // Its unused reserves, in the order to use them.
   pub readonly reserves: List<SurveySite>,
+
+  // Its candidates that have weight, by their indexes in the whole list.
+  line: List<Entry>,
 }
 
 pub type Survey {
@@ -39,6 +43,8 @@ pub type Survey {
 
   // Where each of `sites` is in `strata`.
   order: List<Turn>,
+  // Every stratum's line on one map, which the whole survey's score is measured against.
+  entries: List<Entry>,
 }
 
 // Draws the plan's strata in order. Each gets what `draw` would give from the next random numbers,
@@ -56,7 +62,8 @@ pub fn draw_survey(
 
   order = turns.in_order(drawn.map(stratum => stratum.sites.size))
   sites = order.map(turn => drawn[turn.stratum].sites[turn.at])
-  Survey { strata: drawn, sites, order }
+  entries = on_one_map(drawn, candidates)
+  Survey { strata: drawn, sites, order, entries }
 }
 
 // Candidates with no weight don't affect a draw, so this leaves out all but the stratum's members.
@@ -73,12 +80,25 @@ fn draw_stratum(
     name,
     sites: sample.sites.map(site => in_survey(site, name, members)),
     reserves: sample.reserves.map(site => in_survey(site, name, members)),
+    line: sample.line.map(entry => Entry { ..entry, index: members[entry.index] }),
   }
 }
 
 // Renumbers a site that was drawn from just the stratum's members.
 fn in_survey(site: Site, stratum: Str, members: [Size]) -> SurveySite {
   SurveySite { stratum, index: members[site.index], x: site.x, y: site.y, chance: site.chance }
+}
+
+// Joins the strata's lines. Each was rescaled to suit itself, so their points can't be compared.
+fn on_one_map(drawn: [Stratum], candidates: [SurveyCandidate]) -> List<Entry> {
+  var entries = drawn.flat_map(stratum => stratum.line)
+  points =
+    entries.map(entry => Point { x: candidates[entry.index].x, y: candidates[entry.index].y })
+  for at, point in plane.rescaled(points) { entries[at].point = point }
+
+  // The score searches once for neighbors that coincide, so bring those of all strata together.
+  entries.sort_by(entry => (entry.point.x, entry.point.y))
+  entries
 }
 
 // Replaces an inaccessible site, given by its candidate's index, with its own stratum's next unused
@@ -99,6 +119,15 @@ fn Stratum.use_reserve(edit self, at: Size) -> SurveySite fails ReplaceError {
   @sites[at] = reserve
   reserve
 }
+
+// Scores the whole survey as `Sample.score` does a sample. Each candidate's chance goes to its
+// nearest current sites in any stratum.
+pub fn Survey.score(self) -> F64 {
+  balance.score(@entries, Set.of(@sites.map(site => site.index)))
+}
+
+// Scores how evenly this stratum's current sites represent its own candidates.
+pub fn Stratum.score(self) -> F64 { balance.score(@line, Set.of(@sites.map(site => site.index))) }
 
 // Returns each candidate's chance of being a main site of its stratum. The plan's reserves are
 // ignored, even if a draw would refuse them.

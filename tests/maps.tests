@@ -39,3 +39,23 @@ pub fn counts_by_square(sites: [Site], side: F64) -> List<Int> {
 pub fn are_near(actual: [F64], expected: [F64]) -> Bool {
   actual.size == expected.size and every at, value in actual { value.is_near(expected[at], 1e-9) }
 }
+
+// The score by its definition, measuring every candidate against every site.
+pub fn defined_score(candidates: [Candidate], chances: [F64], chosen: [Size]) -> F64 {
+  zoom = F64(2).powi(600)  // This gives even the smallest distances their full precision.
+  var collected = List.filled(chosen.size, 0.0)
+  for index, chance in chances {
+    Candidate { x, y, .. } = candidates[index]
+    distances = chosen.map(site => {
+      ((candidates[site].x - x) * zoom).hypot((candidates[site].y - y) * zoom)
+    })
+
+    least = distances.min() else panic("a sample has a site")
+    are_tied = distances.map(distance => distance - least <= least / 1_000_000.0)
+    for at, is_tied in are_tied {
+      if is_tied { collected[at] += chance / F64(are_tied.count(each => each)) }
+    }
+  }
+
+  collected.sum(total => (total - 1.0).powi(2)) / F64(chosen.size)
+}

@@ -1,26 +1,10 @@
 import math { tau }
 import random
 import sitesample { Candidate, inclusion_chances }
-import ./maps { Crowded, crowded, grid, indexes, seeded }
+import ./maps { Crowded, crowded, defined_score, grid, indexes, seeded }
 
-// The score by its definition, measuring every candidate against every site.
 fn plain_score(candidates: [Candidate], chosen: [Size]) -> F64 {
-  zoom = F64(2).powi(600)  // This gives even the smallest distances their full precision.
-  var collected = List.filled(chosen.size, 0.0)
-  for index, chance in inclusion_chances(candidates, chosen.size) {
-    Candidate { x, y, .. } = candidates[index]
-    distances = chosen.map(site => {
-      ((candidates[site].x - x) * zoom).hypot((candidates[site].y - y) * zoom)
-    })
-
-    least = distances.min() else panic("a sample has a site")
-    are_tied = distances.map(distance => distance - least <= least / 1_000_000.0)
-    for at, is_tied in are_tied {
-      if is_tied { collected[at] += chance / F64(are_tied.count(each => each)) }
-    }
-  }
-
-  collected.sum(total => (total - 1.0).powi(2)) / F64(chosen.size)
+  defined_score(candidates, inclusion_chances(candidates, chosen.size), chosen)
 }
 
 test "the score follows its definition, through every replacement" (

@@ -129,6 +129,16 @@ pub fn Survey.score(self) -> F64 {
 // Scores how evenly this stratum's current sites represent its own candidates.
 pub fn Stratum.score(self) -> F64 { balance.score(@line, Set.of(@sites.map(site => site.index))) }
 
+// Returns how many candidates each current site stands for, in visiting order. None is below 1, and
+// a stratum's add up to its number of candidates with weight, including inaccessible ones.
+pub fn Survey.analysis_weights(self) -> List<F64> {
+  by_stratum = @strata.map(stratum => {
+    analysis.weights(stratum.sites.map(site => site.chance), stratum.line.size)
+  })
+
+  @order.map(turn => by_stratum[turn.stratum][turn.at])
+}
+
 // Returns each candidate's chance of being a main site of its stratum. The plan's reserves are
 // ignored, even if a draw would refuse them.
 pub fn survey_chances(candidates: [SurveyCandidate], plan: [StratumPlan]) -> List<F64>

@@ -31,11 +31,49 @@ SurveyError is Shown {
 
 pub fn SurveyCandidate.plain(self) -> Candidate { Candidate { x: @x, y: @y, weight: @weight } }
 
+pub spec fn SurveyCandidate.is_member(self, stratum: Str) -> Bool {
+  @weight > 0.0 and @stratum == stratum
+}
+
+pub spec fn member_count(candidates: [SurveyCandidate], stratum: Str) -> Int {
+  candidates.count(candidate => candidate.is_member(stratum))
+}
+
+// These are all of the stratum's candidates that have a positive weight.
+pub spec fn are_members(indexes: [Size], candidates: [SurveyCandidate], stratum: Str) -> Bool {
+  indexes.size == member_count(candidates, stratum)
+    and indexes.all_distinct(index => index)
+    and every index in indexes {
+      index < candidates.size and candidates[index].is_member(stratum)
+    }
+}
+
+// There's no reason to refuse the survey.
+pub spec fn can_be_drawn(candidates: [SurveyCandidate], plan: [StratumPlan]) -> Bool {
+  plan.size > 0
+    and plan.all_distinct(stratum => stratum.name)
+    and (every each in candidates {
+      frame.is_usable(each.plain())
+        and if each.weight > 0.0 { plan.any(stratum => stratum.name == each.stratum) }
+    })
+    and every stratum in plan {
+      stratum.size >= 1
+        and stratum.reserves >= 0
+        and stratum.size + stratum.reserves <= member_count(candidates, stratum.name)
+    }
+}
+
 // For each stratum in the plan, returns the indexes of its candidates that have a positive weight.
 // This makes all of a survey's refusals, so that none comes after a random number has been used.
 pub fn members(candidates: [SurveyCandidate], plan: [StratumPlan]) -> List<List<Size>>
     fails SurveyError {
-  groups = grouped(candidates, positions_by_name(plan))
+  claim succeeds == can_be_drawn(candidates, plan)
+  claim if succeeds {
+    result.size == plan.size
+      and every at, group in result { are_members(group, candidates, plan[at].name) }
+  }
+
+  groups = grouped(candidates, plan)
   for at, stratum in plan {
     frame.check_counts(stratum.size, stratum.reserves, eligible: groups[at].size) catch reason {
       fail :bad_stratum(stratum.name, reason)
@@ -46,10 +84,21 @@ pub fn members(candidates: [SurveyCandidate], plan: [StratumPlan]) -> List<List<
 }
 
 fn positions_by_name(plan: [StratumPlan]) -> Map<Text, Size> fails SurveyError {
+  claim succeeds == (plan.size > 0 and plan.all_distinct(stratum => stratum.name))
+  claim if succeeds {
+    every at, stratum in plan { result.get(stratum.name) == at }
+  }
+
+  claim if succeeds {
+    every name, at in result { at < plan.size and plan[at].name == name }
+  }
+
   if plan.is_empty() { fail :empty_plan }
 
   var positions = Map<Text, Size>()
   for at, stratum in plan {
+    invariant every name, earlier in positions { earlier < at and plan[earlier].name == name }
+
     if positions.has(stratum.name) { fail :repeated_stratum(stratum.name) }
     positions[stratum.name] = at
   }
@@ -57,10 +106,14 @@ fn positions_by_name(plan: [StratumPlan]) -> Map<Text, Size> fails SurveyError {
   positions
 }
 
-fn grouped(candidates: [SurveyCandidate], positions: Map<Text, Size>) -> List<List<Size>>
+fn grouped(candidates: [SurveyCandidate], plan: [StratumPlan]) -> List<List<Size>>
     fails SurveyError {
-  var groups = List.filled(positions.size, List<Size>())
+  positions = positions_by_name(plan)
+  var groups = List.filled(plan.size, List<Size>())
   for index, candidate in candidates {
+    invariant groups.size == plan.size
+    invariant every at, group in groups { are_members(group, candidates[..index], plan[at].name) }
+
     frame.check_candidate(candidate.plain(), index) catch reason { fail :bad_candidate(reason) }
     if candidate.weight > 0.0 {
       at = positions.get(candidate.stratum) else fail :unknown_stratum(index)

@@ -1,7 +1,8 @@
 // What's proved about a whole survey, which takes several calls.
 
-import ./sitesample { Candidate, Fraction, Sample }
+import ./sitesample { Candidate, Fraction, Sample, StratumPlan, Survey, SurveyCandidate }
 import ./src/frame
+import ./src/strata
 
 // Draws a sample from any random numbers, and then takes any reports of inaccessible sites, even
 // mistaken ones. The crew still has a full list of different sites, none of them with zero weight.
@@ -47,4 +48,56 @@ pub fn survey(
   }
 
   sample
+}
+
+// The same for a survey in strata. Each stratum still has a full list of its own sites, and its
+// share of the visiting order wherever the crew stops.
+pub fn survey_in_strata(
+  candidates: [SurveyCandidate],
+  plan: [StratumPlan],
+  numbers: [Fraction],
+  reports: [Int],
+) -> Survey {
+  claim succeeds == strata.can_be_drawn(candidates, plan)
+  claim if succeeds {
+    result.strata.size == plan.size and every at, stratum in result.strata {
+      stratum.meets(plan[at], candidates) and stratum.sites.all_distinct(site => site.index)
+    }
+  }
+
+  claim if succeeds { sitesample.is_fair_order(result.sites, plan) }
+
+  var used = 0
+  var drawn = sitesample.draw_survey(candidates, plan, () => {
+    used += 1
+    numbers[used - 1]
+  })
+
+  for index in reports {
+    invariant drawn.strata.size == plan.size and sitesample.is_fair_order(drawn.sites, plan)
+    invariant every at, stratum in drawn.strata { stratum.meets(plan[at], candidates) }
+
+    _ = drawn.replace(index) catch _ { continue }
+  }
+
+  drawn
+}
+
+// Returns how many random numbers a survey used, if it was refused.
+pub fn numbers_wasted(
+  candidates: [SurveyCandidate],
+  plan: [StratumPlan],
+  numbers: [Fraction],
+) -> Int {
+  claim result == 0
+
+  var used = 0
+  _ = sitesample.draw_survey(candidates, plan, () => {
+    used += 1
+    numbers[used - 1]
+  }) catch _ {
+    return used
+  }
+
+  0
 }

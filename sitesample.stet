@@ -2,7 +2,7 @@
 
 pub module
 
-part src/survey
+part src/survey, src/proofs/survey
 
 import ./src/analysis
 import ./src/balance

@@ -31,6 +31,9 @@ pub type Stratum {
   // Its candidates that have weight, by their indexes in the whole list.
   line: List<Entry>,
 }
+  claim (@sites + @reserves).all_distinct(site => site.index)
+  claim every site in @sites + @reserves { site.stratum == @name }
+  claim every site in @sites + @reserves { -1e15 <= site.x <= 1e15 and -1e15 <= site.y <= 1e15 }
 
 pub type Survey {
   // The strata, in the plan's order.
@@ -46,6 +49,49 @@ pub type Survey {
   // Every stratum's line on one map, which the whole survey's score is measured against.
   entries: List<Entry>,
 }
+  // No candidate is listed in two strata.
+  claim every at, stratum in @strata {
+    every earlier in 0..at { stratum.is_apart_from(@strata[earlier]) }
+  }
+  // The visiting order always agrees with the strata's own lists.
+  claim @order.size == @sites.size and @order.all_distinct(turn => turn)
+  claim every place, turn in @order {
+    turn.stratum < @strata.size
+      and turn.at < @strata[turn.stratum].sites.size
+      and identical(@sites[place], @strata[turn.stratum].sites[turn.at])
+  }
+
+spec fn Stratum.is_apart_from(self, other: Stratum) -> Bool {
+  every site in @sites + @reserves {
+    every each in other.sites + other.reserves { each.index != site.index }
+  }
+}
+
+// The stratum has the size that was asked for, and its sites and reserves are its own candidates.
+pub spec fn Stratum.meets(self, wanted: StratumPlan, candidates: [SurveyCandidate]) -> Bool {
+  @name == wanted.name and @sites.size == wanted.size and every site in @sites + @reserves {
+    site.index < candidates.size
+      and candidates[site.index].stratum == wanted.name
+      and candidates[site.index].weight > 0.0
+      and identical(site.x, candidates[site.index].x)
+      and identical(site.y, candidates[site.index].y)
+  }
+}
+
+// Wherever a crew stops, each stratum has had its share of the sites, rounded up or down.
+pub spec fn is_fair_order(sites: [SurveySite], plan: [StratumPlan]) -> Bool {
+  sites.size == plan.sum(wanted => wanted.size) and every stop in 0..=sites.size {
+    every wanted in plan {
+      (visits_to(sites[..stop], wanted.name) * sites.size - stop * wanted.size).abs() < sites.size
+    }
+  }
+}
+
+spec fn sizes_of(drawn: [Stratum]) -> [Size] { drawn.map(stratum => Size(stratum.sites.size)) }
+
+spec fn visits_to(sites: [SurveySite], stratum: Str) -> Int {
+  sites.count(site => site.stratum == stratum)
+}
 
 // Draws the plan's strata in order. Each gets what `draw` would give from the next random numbers,
 // if the other strata's candidates had no weight. How many numbers that uses depends on neither the
@@ -55,13 +101,33 @@ pub fn draw_survey(
   plan: [StratumPlan],
   next_random: fn() -> Fraction,
 ) -> Survey fails SurveyError {
+  claim succeeds == strata.can_be_drawn(candidates, plan)
+  claim if succeeds {
+    result.strata.size == plan.size and every at, stratum in result.strata {
+      stratum.meets(plan[at], candidates) and stratum.reserves.size == plan[at].reserves
+    }
+  }
+
+  claim if succeeds { is_fair_order(result.sites, plan) }
+  claim if succeeds { turns.follow_the_rule(result.order, sizes_of(result.strata)) }
+  claim if succeeds {
+    turns.are_in_own_order(result.order, sizes_of(result.strata))
+  }
+
   var drawn = List<Stratum>()
   for at, members in strata.members(candidates, plan) {
+    invariant drawn.size == at and every done, stratum in drawn {
+      stratum.meets(plan[done], candidates) and stratum.reserves.size == plan[done].reserves
+    }
+
     drawn.push(draw_stratum(candidates, members, plan[at], next_random))
   }
 
-  order = turns.in_order(drawn.map(stratum => stratum.sites.size))
+  sizes: List<Size> = drawn.map(stratum => stratum.sites.size)
+  order = turns.in_order(sizes)
   sites = order.map(turn => drawn[turn.stratum].sites[turn.at])
+  proof turns.none_repeats(order, sizes)
+  proof fair_turns_give_fair_order(order, sizes, sites, plan)
   entries = on_one_map(drawn, candidates)
   Survey { strata: drawn, sites, order, entries }
 }
@@ -73,6 +139,9 @@ fn draw_stratum(
   wanted: StratumPlan,
   next_random: fn() -> Fraction,
 ) -> Stratum {
+  proved require strata.are_members(members, candidates, wanted.name)
+  claim result.meets(wanted, candidates) and result.reserves.size == wanted.reserves
+
   StratumPlan { name, size, reserves } = wanted
   own = members.map(index => candidates[index].plain())
   sample = draw(own, size, reserves, next_random) catch _ { panic("the stratum was checked") }
@@ -104,15 +173,60 @@ fn on_one_map(drawn: [Stratum], candidates: [SurveyCandidate]) -> List<Entry> {
 // Replaces an inaccessible site, given by its candidate's index, with its own stratum's next unused
 // reserve, and returns that. It takes the same place in the stratum's order and in the survey's.
 pub fn Survey.replace(edit self, index: Int) -> SurveySite fails ReplaceError {
+  spec before = old self
+
+  claim succeeds == any place, site in before.sites {
+    site.index == index and before.strata[before.order[place].stratum].reserves.size > 0
+  }
+
+  claim if fails { identical(self, before) }
+  claim @sites.size == before.sites.size and @strata.size == before.strata.size
+  claim if succeeds {
+    any place, site in before.sites {
+      site.index == index and @is_after_replacing(before, place, result)
+    }
+  }
+
   place = @sites.find_where(site => site.index == index) else fail :not_in_sample(index)
   turn = @order[place]
   reserve = @strata[turn.stratum].use_reserve(turn.at)
   @inaccessible.push(@sites[place])
   @sites[place] = reserve
+  prove @is_after_replacing(before, place, reserve)
   reserve
 }
 
+// The site at this place has given way to its stratum's first reserve, and nothing else has moved.
+spec fn Survey.is_after_replacing(self, before: Survey, place: Int, reserve: SurveySite) -> Bool {
+  turn = before.order.get(place) else return false
+  reserve.stratum == before.sites[place].stratum
+    and identical(@sites, before.sites.with_item_at(place, reserve))
+    and identical(@inaccessible, before.inaccessible + [before.sites[place]])
+    and @strata.size == before.strata.size
+    and every at, stratum in before.strata {
+      if at == turn.stratum {
+        @strata[at].name == stratum.name
+          and identical(@strata[at].sites, stratum.sites.with_item_at(turn.at, reserve))
+          and identical([reserve] + @strata[at].reserves, stratum.reserves)
+      } else {
+        identical(@strata[at], stratum)
+      }
+    }
+}
+
 fn Stratum.use_reserve(edit self, at: Size) -> SurveySite fails ReplaceError {
+  claim succeeds == (old @reserves.size > 0)
+  claim if fails { identical(self, old self) }
+  claim if succeeds {
+    identical([result] + @reserves, old @reserves)
+      and at < old @sites.size
+      and identical(@sites, (old @sites).with_item_at(at, result))
+  }
+
+  claim every site in @sites + @reserves {
+    any each in old @sites + old @reserves { identical(each, site) }
+  }
+
   if @reserves.is_empty() { fail :no_reserves_left }
 
   reserve = @reserves.remove(0)

@@ -145,3 +145,15 @@ fn falls_behind_first(a: Tally, b: Tally) -> Bool { i128(a.had) * b.size < i128(
 fn is_due_first(a: Tally, b: Tally) -> Bool {
   (i128(a.had + 1) * b.size, a.stratum) < (i128(b.had + 1) * a.size, b.stratum)
 }
+
+// No site has two places.
+pub proof fn none_repeats(turns: [Turn], sizes: [Size]) {
+  require are_in_own_order(turns, sizes)
+  claim turns.all_distinct(turn => turn)
+
+  prove every later in 0..turns.size {
+    every place in 0..later { turns[place] != turns[later] }
+  } by {
+    count_grows(turns, place, later)
+  }
+}

@@ -187,3 +187,14 @@ proof fn leaves_room(turns: [Turn], turn: Turn, sizes: [Size], stop: Int) {
     shares_fit(longer, sizes, stop, stop - longer.size)
   }
 }
+
+proof fn count_grows(turns: [Turn], place: Int, later: Int) {
+  require 0 <= place < later <= turns.size
+
+  spec stratum = turns[place].stratum
+  claim places_of(turns[..place], stratum) < places_of(turns[..later], stratum)
+
+  decreases later
+
+  if place + 1 < later { count_grows(turns, place, later - 1) }
+}

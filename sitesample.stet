@@ -42,6 +42,7 @@ pub type Sample {
   claim (@sites + @reserves + @inaccessible).all_distinct(site => site.index)
   // Nobody is sent beyond the limit on coordinates, where a position stands for a missing one.
   claim every site in @sites + @reserves { -1e15 <= site.x <= 1e15 and -1e15 <= site.y <= 1e15 }
+  claim every site in @sites + @reserves { analysis.is_chance(site.chance) }
 
 // Why a site can't be replaced.
 pub type ReplaceError = not_in_sample(Int) | no_reserves_left
@@ -109,6 +110,7 @@ pub fn draw(
   chosen = places.map(at => site_for(line[at], candidates))
   prove line.all_distinct(entry => entry.index)
   prove chosen.all_distinct(site => site.index)
+  prove every site in chosen { analysis.is_chance(site.chance) }
   prove identical(chosen[..size] + chosen[size..], chosen)
   prove are_marked(chosen[..size], line, start)
   Sample { sites: chosen[..size], reserves: chosen[size..], line }
@@ -150,6 +152,8 @@ pub fn Sample.score(self) -> F64 { balance.score(@line, Set.of(@sites.map(site =
 // Returns how many candidates each current site stands for, in visiting order. None is below 1, and
 // they add up to the number of candidates with weight, including those that were inaccessible.
 pub fn Sample.analysis_weights(self) -> List<F64> {
+  claim result.size == @sites.size and every weight in result { weight >= 1.0 }
+
   analysis.weights(@sites.map(site => site.chance), @line.size)
 }
 

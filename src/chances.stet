@@ -10,7 +10,7 @@ pub const step = 1 << step_bits
 pub type Length = Int where 1 <= it <= step
 
 pub fn chance(length: Length) -> F64 {
-  claim 0.0 < result <= 1.0
+  claim 1e-16 <= result <= 1.0
   claim (result == 1.0) == (length == step)
   claim (result * F64(step)).is_near(F64(length), F64(length) * 1e-15)
 

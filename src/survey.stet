@@ -32,7 +32,9 @@ pub type Stratum {
   line: List<Entry>,
 }
   claim (@sites + @reserves).all_distinct(site => site.index)
-  claim every site in @sites + @reserves { site.stratum == @name }
+  claim every site in @sites + @reserves {
+    site.stratum == @name and analysis.is_chance(site.chance)
+  }
   claim every site in @sites + @reserves { -1e15 <= site.x <= 1e15 and -1e15 <= site.y <= 1e15 }
 
 pub type Survey {
@@ -246,6 +248,8 @@ pub fn Stratum.score(self) -> F64 { balance.score(@line, Set.of(@sites.map(site 
 // Returns how many candidates each current site stands for, in visiting order. None is below 1, and
 // a stratum's add up to its number of candidates with weight, including inaccessible ones.
 pub fn Survey.analysis_weights(self) -> List<F64> {
+  claim result.size == @sites.size and every weight in result { weight >= 1.0 }
+
   by_stratum = @strata.map(stratum => {
     analysis.weights(stratum.sites.map(site => site.chance), stratum.line.size)
   })

@@ -32,3 +32,5 @@ None.
 - A reserve's `chance` is the one that it had of being a main site. Chances aren't adjusted after a replacement, and the score goes on using the original ones.
 - In the score, a site ties with a candidate's nearest if it's further by no more than one part in a million of the nearest distance, and the tied sites share the candidate equally. README.md has the details.
 - Reordering the candidates can change which sample a seed gives, but not the chances, apart from their rounding to 2^-52.
+- `survey_chances` accepts any number of reserves, even a negative one, since it ignores them.
+- Analysis weights use the chances as they're reported, in multiples of 2^-52. So a candidate with a tiny weight is still counted in full: with weights of 1, 1 and 1e-300 in a sample of two, one site's chance is 2^-52 short of 1, and that site stands for 2.

@@ -1,5 +1,5 @@
 # sitesample
-A Stet package that chooses field sites at random, spread across a map without clumping, each with the chance that you prescribe. It gives you main sites in a visiting order, reserves for those that turn out to be inaccessible, and a score for how evenly the sites represent the candidates.
+A Stet package that chooses field sites at random, spread across a map without clumping, each with the chance that you prescribe. It gives you main sites in a visiting order, reserves for those that turn out to be inaccessible, and a score for how evenly the sites represent the candidates. A survey can be in strata, each with its own size and reserves, and each site gets a weight for the analysis.
 
 It divides the map into nested quadrants, shuffles them at every level, and samples at even steps along the resulting line. This is a form of Stevens and Olsen's generalized random tessellation stratified (GRTS) design.
 
@@ -38,6 +38,7 @@ demo/main.stet plans a survey of a lake, and prints its map.
 | `Site { index, x, y, chance }` | A chosen candidate, with its position in your list and the chance that it had of being a main site. |
 | `sample.replace(index)` | Puts the next unused reserve in the place of that candidate, and returns it. The old site moves to `sample.inaccessible`. |
 | `sample.score()` | How evenly the current sites represent the candidates. Lower is better. |
+| `sample.analysis_weights()` | How many candidates each current site stands for, in order. The sample counts as one stratum (see below). |
 | `inclusion_chances(candidates, size)` | Each candidate's chance of being a main site, without drawing. |
 
 **Chances** are in proportion to the weights, and add up to `size`. A site whose chance would pass 1 is always chosen, and the others share the rest. Reserves don't affect them.
@@ -53,6 +54,74 @@ demo/main.stet plans a survey of a lake, and prints its map.
 **Failures.** `draw` and `inclusion_chances` fail with a `DrawError` for a coordinate or weight that isn't finite, a coordinate beyond that limit, a negative weight, a size below 1, negative reserves, or more sites and reserves than there are candidates with weight. `replace` fails with a `ReplaceError` if that candidate isn't one of the sites to visit, or no reserves are left. A random number outside its range panics.
 
 **Speed.** With a million candidates, a draw takes about a second, and so does a score. A score is slower if many different positions are each about equally far from all the sites, as in the middle of a ring of them, or a million times further away than the sites are from each other. With 1,000 sites, that takes up to about 13 s. The same goes for positions that are that far from a large, tight cluster of sites.
+
+## Surveys in strata
+Weights only set how many sites a habitat gets on average. To fix that number, make it a stratum.
+
+```stet
+import field/sitesample { StratumPlan, SurveyCandidate, SurveySite }
+import random
+
+// This stands in for what the crew counts at a site.
+fn frogs_at(site: SurveySite) -> F64 { if site.x < 2.0 { 30.0 + site.y } else { site.y / 4.0 } }
+
+fn main() {
+  // A 20 by 20 grid of plots, with a strip of marsh along its western edge.
+  candidates = List.filled_by(400, at => {
+    stratum = if at % 20 < 2 { "marsh" } else { "forest" }
+    SurveyCandidate { stratum, x: F64(at % 20), y: F64(at / 20) }
+  })
+
+  plan = [
+    StratumPlan { name: "forest", size: 35, reserves: 6 },
+    StratumPlan { name: "marsh", size: 5, reserves: 3 },
+  ]
+
+  var rng = random.new(2027)  // Use a fresh seed for each survey, and keep it.
+  var survey = sitesample.draw_survey(candidates, plan, () => rng.float())
+  for site in survey.sites { Console.print("Visit plot {site.index}, in the {site.stratum}") }
+
+  flooded = survey.strata[1].sites[0]
+  replacement = survey.replace(flooded.index)
+  Console.print("Plot {replacement.index} replaces plot {flooded.index}")
+  for stratum in survey.strata { Console.print("{stratum.name}: {stratum.score().to_fixed(3)}") }
+
+  // Ask for the weights after the last replacement.
+  weights = survey.analysis_weights()
+  var frogs = 0.0
+  for place, site in survey.sites { frogs += weights[place] * frogs_at(site) }
+  Console.print("Estimated mean: {(frogs / weights.sum()).to_fixed(1)} frogs a plot")
+}
+```
+
+**This estimate takes inaccessible places to be like the rest of their stratum.** The sites that you reached stand for them too. If flooded plots have more frogs than dry ones, the mean is too low, and more reserves won't mend that. It says nothing about candidates with zero weight.
+
+| Name | What it is |
+|-|-|
+| `SurveyCandidate { stratum, x, y, weight }` | A candidate, and the name of its stratum. Names are any text, compared exactly. With a weight of 0, the name needn't be in the plan. |
+| `StratumPlan { name, size, reserves }` | One entry of the plan. |
+| `draw_survey(candidates, plan, next_random)` | Draws a `Survey`. |
+| `survey.sites` | All the sites to visit, in one order that keeps each stratum's own. |
+| `survey.strata` | A `Stratum` for each entry of the plan, with its `name`, its `sites` and its unused `reserves`. |
+| `SurveySite { stratum, index, x, y, chance }` | A chosen candidate, with its position in your whole list. |
+| `survey.replace(index)` | Puts that stratum's next unused reserve in the site's place in both orders, and returns it. The old site moves to `survey.inaccessible`. It's refused as for a sample, and a stratum never borrows reserves. |
+| `stratum.score()` | The score of that stratum's current sites, against its own candidates. |
+| `survey.score()` | The score of all the current sites. Each candidate's chance goes to its nearest in any stratum. |
+| `survey.analysis_weights()` | How many candidates each current site stands for, in the order of `survey.sites`. |
+| `survey_chances(candidates, plan)` | Each candidate's chance of being a main site, without drawing. It ignores the plan's reserves. |
+
+**Strata are drawn in the plan's order.** Each gets what `draw` would give from the next random numbers, if all other strata's candidates had zero weight. So changing one stratum's size or reserves moves no other's sites. Reordering the plan can, and so can changing an earlier stratum's candidates. Sites in different strata aren't kept apart.
+
+**The visiting order** gives each stratum its share, rounded up or down, wherever you stop. Its share of the first k places is k × its size / the total size. Place k goes to a stratum that has so far had less than that: the one with the least (places so far + 1) / size, and on a tie the earliest in the plan.
+
+**Analysis weights.** A site stands for itself, plus a part of its stratum's candidates that have weight and aren't current sites, including inaccessible ones. The stratum's current sites share those in proportion to 1 / chance − 1. So no weight is below 1, and a stratum's add up to its number of candidates with weight. A replacement changes no chances, but can change any weight in its stratum.
+
+**Failures.** `draw_survey` and `survey_chances` fail with the first `SurveyError` that applies. A refused draw uses no random numbers.
+1. `empty_plan`, or `repeated_stratum(name)` for the first name to come up a second time.
+2. For the first bad candidate in your list, `bad_candidate(reason)`, where the reason is a `DrawError` with its index. If its only fault is to have weight and a stratum that isn't in the plan, it's `unknown_stratum(index)`.
+3. `bad_stratum(name, reason)`, for the first stratum whose size or reserves `draw` would refuse.
+
+**Speed.** A million candidates in 1,000 strata take 1 to 3 s in all to draw, weigh and score, including every stratum's score. The maps that slow a sample's score slow these scores too.
 
 ## What's proved
 These hold for any random numbers, in every call that returns.
@@ -81,6 +150,15 @@ These stop short of the map. That the line follows it, with each candidate in it
 - An inaccessible site is replaced by the next unused reserve, and never comes back. The other sites keep their places, and the other reserves their order. A replacement is refused for just the reasons above, and then changes nothing.
 - After any series of replacements, there's still the requested number of different sites, each with its original chance and none with zero weight (proved.stet).
 
+**Surveys in strata**
+- `draw_survey` is refused for just the reasons above, and then uses no random numbers. Otherwise each stratum has exactly its requested numbers of sites and reserves.
+- After any series of replacements, each stratum still has its requested number of different sites. Its sites and reserves are all its own candidates, with their coordinates, and none has zero weight or a coordinate beyond ±1e15 (proved.stet).
+- The visiting order follows the rule above, and keeps each stratum's own order. Wherever you stop, each stratum has had its share, rounded up or down, even after replacements.
+- An inaccessible site is replaced by its own stratum's next unused reserve, in both orders, and joins the end of `inaccessible`. No other site or reserve moves. A replacement is refused just if that isn't a site to visit or its stratum has no reserves, and then changes nothing.
+
+**Analysis weights**
+- A sample or a survey gives one for each current site, and none is below 1. Their values, and what they add up to, are only tested.
+
 ## What's only tested
 - That the chances follow the weights, against the textbook method, and that sites are drawn that often. That's counted over thousands of draws, and for chances down to 2^-52, by finding the random number at which the outcome changes.
 - That each quadrant, at every level, is one stretch of the line and gets its share. That's checked on grids, and against a plain version on scattered, clustered, coinciding and thin maps.
@@ -89,6 +167,10 @@ These stop short of the map. That the line follows it, with each candidate in it
 - Which sites tie: on grids of any unit, origin and angle against the same grid in whole numbers, and on maps whose distances fall on both sides of the limit.
 - That a seed gives the same sample again, and that more reserves leave the earlier sites alone. tests/seeds.tests pins what 1,610 surveys give, so that a later version can't move a crew's sites unnoticed.
 - That a score stays quick at any scale, beside any outlier, on grids, and with crowds of coinciding candidates (test/score_speed.stet).
+- That each stratum's sites, reserves and chances are those of an ordinary draw, and that changing one's size or reserves moves no other's.
+- What `survey_chances` gives, and when it's refused.
+- A survey's scores and the analysis weights, against their definitions, and that a stratum's weights add up to its number of candidates with weight.
+- That a survey of a million candidates stays quick, in one stratum, a thousand or a million (test/large_survey.stet).
 - Which error a refusal gives, and that it names the first bad candidate.
 - That valid input causes no panic or endless loop, including extreme coordinates and weights, and a million candidates.
 

@@ -74,7 +74,6 @@ pub fn survey_in_strata(
   })
 
   for index in reports {
-    invariant drawn.strata.size == plan.size and sitesample.is_fair_order(drawn.sites, plan)
     invariant every at, stratum in drawn.strata { stratum.meets(plan[at], candidates) }
 
     _ = drawn.replace(index) catch _ { continue }

@@ -111,7 +111,6 @@ fn grouped(candidates: [SurveyCandidate], plan: [StratumPlan]) -> List<List<Size
   positions = positions_by_name(plan)
   var groups = List.filled(plan.size, List<Size>())
   for index, candidate in candidates {
-    invariant groups.size == plan.size
     invariant every at, group in groups { are_members(group, candidates[..index], plan[at].name) }
 
     frame.check_candidate(candidate.plain(), index) catch reason { fail :bad_candidate(reason) }

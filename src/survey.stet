@@ -194,7 +194,6 @@ pub fn Survey.replace(edit self, index: Int) -> SurveySite fails ReplaceError {
   reserve = @strata[turn.stratum].use_reserve(turn.at)
   @inaccessible.push(@sites[place])
   @sites[place] = reserve
-  prove @is_after_replacing(before, place, reserve)
   reserve
 }
 

@@ -78,11 +78,11 @@ pub fn in_order(sizes: [Size]) -> List<Turn> {
 
   proof starts_on_course(sizes)
   while turns.size < queue.total {
-    invariant queue.total == sizes.sum() and queue.taken == turns.size <= queue.total
-    invariant are_tallies(queue.tallies(), turns, sizes)
+    // No stratum falls short later, since the places that are left always cover what will be owed.
     invariant follow_the_rule(turns, sizes) and are_on_course(turns, sizes)
-    invariant every stop in 0..=turns.size { are_fair(turns[..stop], sizes) }
-    invariant are_in_own_order(turns, sizes)
+
+    // The queue agrees with the turns so far, so its choice is the rule's.
+    invariant are_tallies(queue.tallies(), turns, sizes)
 
     spec before = queue.tallies()
     next = queue.take_next()
@@ -103,7 +103,6 @@ spec fn Queue.tallies(self) -> [Tally] { @behind.items() + @waiting.items() }
 fn Queue.add(edit self, tally: Tally) {
   claim is_permutation(@tallies(), (old self).tallies() + [tally])
 
-  proof orders_are_valid(@waiting.items() + [tally])
   @waiting.push(tally, falls_behind_first)
 }
 

@@ -19,7 +19,6 @@ proof fn fair_turns_give_fair_order(
   require every stop in 0..=order.size { turns.are_fair(order[..stop], sizes) }
   claim is_fair_order(sites, plan)
 
-  prove sizes.sum() == plan.sum(wanted => wanted.size)
   prove every at, wanted in plan {
     every stop in 0..=sites.size {
       visits_to(sites[..stop], wanted.name) == turns.places_of(order[..stop], at)

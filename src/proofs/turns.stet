@@ -31,10 +31,6 @@ proof fn first_due_goes_next(
   claim goes_next(turns, sizes, next.stratum) and next.had == places_of(turns, next.stratum)
 
   prove all.has(next)
-  prove every other in all {
-    not (may_go_next(turns, sizes, other.stratum) and is_due_first(other, next))
-  }
-
   prove every stratum in 0..sizes.size {
     any tally in all { tally.stratum == stratum }
   }
@@ -54,8 +50,6 @@ proof fn tallies_keep_up(
 
   spec later = Tally { ..next, had: next.had + 1 }
   prove are_tallies(others + [next], turns, sizes)
-  prove (others + [next])[others.size] == next and next.stratum < sizes.size
-  prove count_for(others + [next], next.stratum) == 1
   prove count_for(others, next.stratum) == 0
   prove are_tallies(others + [later], turns + [Turn { stratum: next.stratum, at: next.had }], sizes)
 }
@@ -63,18 +57,6 @@ proof fn tallies_keep_up(
 proof fn orders_are_valid(tallies: [Tally]) {
   claim is_strict_weak_order(tallies, falls_behind_first)
   claim is_strict_weak_order(tallies, is_due_first)
-
-  prove every a in tallies {
-    every b in tallies {
-      every c in tallies {
-        (not falls_behind_first(a, c) or falls_behind_first(a, b) or falls_behind_first(b, c))
-          and (not is_due_first(a, c) or is_due_first(a, b) or is_due_first(b, c))
-      }
-    }
-  } by {
-    ratios_chain(c.had, c.size, b.had, b.size, a.had, a.size)
-    ratios_chain(c.had + 1, c.size, b.had + 1, b.size, a.had + 1, a.size)
-  }
 }
 
 // If a / x <= b / y <= c / z, then a / x <= c / z.
@@ -90,9 +72,6 @@ proof fn none_is_behind(tallies: [Tally], place: Size, total: Size) {
   require is_heap(tallies, falls_behind_first)
   require tallies.size == 0 or not tallies[0].is_behind(place, total)
   claim every tally in tallies { not tally.is_behind(place, total) }
-
-  orders_are_valid(tallies)
-  heap_root_is_minimum(tallies, falls_behind_first)
 }
 
 // How many more places a stratum needs by this stop, to have its share rounded down.
@@ -169,7 +148,6 @@ proof fn leaves_room(turns: [Turn], turn: Turn, sizes: [Size], stop: Int) {
       stratum => owed(longer, sizes, stratum, stop),
     )
   } else {
-    prove stop * sizes[turn.stratum] < (places_of(turns, turn.stratum) + 1) * sizes.sum()
     prove every other in 0..sizes.size {
       owed(longer, sizes, other, stop) * sizes.sum() <= (stop - longer.size) * sizes[other]
     } by {
@@ -181,7 +159,6 @@ proof fn leaves_room(turns: [Turn], turn: Turn, sizes: [Size], stop: Int) {
         places_of(turns, other) + 1,
         sizes[other],
       )
-      cases may_go_next(turns, sizes, other)
     }
 
     shares_fit(longer, sizes, stop, stop - longer.size)

@@ -53,7 +53,7 @@ pub spec fn can_be_drawn(candidates: [SurveyCandidate], plan: [StratumPlan]) -> 
   plan.size > 0
     and plan.all_distinct(stratum => stratum.name)
     and (every each in candidates {
-      frame.is_usable(each.plain())
+      frame.is_usable(Candidate { x: each.x, y: each.y, weight: each.weight })
         and if each.weight > 0.0 { plan.any(stratum => stratum.name == each.stratum) }
     })
     and every stratum in plan {

@@ -1,23 +1,26 @@
 # Notes
 
 ## Open questions about the spec
-None.
+- Should I be able to keep a plot with zero weight? It has to be a main site (rule 15), and can't be one (rule 2). For now that's refused.
+- Should kept plots be able to take every site of a sample or a stratum, while other candidates in it have weight? Those would have no chance, and no site would stand for them in the analysis, which breaks rule 12. For now that's refused, even for just the chances. To visit only the kept plots, give the others zero weight.
 
 ## Rules that must always hold
 1. I get exactly the number of sites that I asked for, and no site twice, even when coordinates coincide.
 2. I'm never sent to a site with zero weight.
-3. Each site has the chance that its weight prescribes, however many reserves I ask for.
+3. A kept plot has a chance of exactly 1. Each other site has the chance that its weight prescribes, out of the sites that are left, however many reserves I ask for.
 4. The sites don't clump: each quadrant gets its share, and coverage stays even if I stop early or add reserves in order.
 5. An inaccessible site is replaced by the next unused reserve, and the rest of my sample stays put.
 6. The score tells me truly how evenly my current sites represent the candidates.
-7. The same candidates and random numbers give me the same sample. Every draw that's accepted gives the same sites, reserves and chances as it did in earlier versions.
+7. The same candidates, kept plots and random numbers give me the same sample, in whatever order I list the kept plots. Every draw that's accepted gives the same sites, reserves and chances as it did in earlier versions.
 8. I'm never given a site or a reserve with a coordinate below -1e15 or above 1e15.
 9. Sites that are equally near a candidate on a regular grid share it equally, whatever the grid's unit and origin, so long as its spacing is at least a ten-millionth of its largest coordinate.
 10. Each stratum always has exactly its requested number of different sites, all its own and none with zero weight, whatever I replace.
 11. Wherever I stop in a survey's visiting order, each stratum has had its share, rounded up or down.
 12. No analysis weight is below 1, and a stratum's add up to its number of candidates with weight, apart from rounding. An ordinary sample counts as one stratum.
-13. Each stratum gets what an ordinary draw would give from the next random numbers, if the other strata's candidates had zero weight. So rules 1 to 5 hold within each stratum, and changing one's size or reserves moves no other's sites. Rules 6 to 9 hold for the whole survey too.
+13. Each stratum gets what an ordinary draw would give from the next random numbers, keeping its own kept plots, if the other strata's candidates had zero weight. So rules 1 to 5 hold within each stratum, and changing one's size, reserves or kept plots moves no other's sites or reserves. Rules 6 to 9 hold for the whole survey too.
 14. A refused draw uses no random numbers, and a refused replacement changes nothing. A stratum never borrows another's reserves.
+15. In any sample or survey that I'm given, every plot that I kept starts as a main site, whatever the random numbers.
+16. Keeping no plots gives exactly the answers of a plain draw, and programs that were written before plots could be kept work unchanged.
 
 ## Other rules
 - Weights are relative, and chances are capped at 1. Weights that are already chances, and add up to the sample size, stay as they are.
@@ -34,3 +37,4 @@ None.
 - Reordering the candidates can change which sample a seed gives, but not the chances, apart from their rounding to 2^-52.
 - `survey_chances` accepts any number of reserves, even a negative one, since it ignores them.
 - Analysis weights use the chances as they're reported, in multiples of 2^-52. So a candidate with a tiny weight is still counted in full: with weights of 1, 1 and 1e-300 in a sample of two, one site's chance is 2^-52 short of 1, and that site stands for 2.
+- A draw that keeps plots gives the sample that one huge weight for all of them would. So where candidates coincide, keeping a plot that was certain anyway can change which sample a seed gives.

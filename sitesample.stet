@@ -8,6 +8,7 @@ import ./src/analysis
 import ./src/balance
 import ./src/chances
 import ./src/frame { Entry }
+import ./src/keeping
 import ./src/luck
 import ./src/quadrants
 import ./src/steps
@@ -18,6 +19,9 @@ pub type Candidate = frame.Candidate
 
 // Why a sample can't be drawn.
 pub type DrawError = frame.DrawError
+
+// Why plots can't be kept.
+pub type KeepError = keeping.KeepError
 
 // A random number, drawn evenly from 0 up to but not including 1.
 pub type Fraction = luck.Fraction
@@ -101,9 +105,9 @@ pub fn draw(
     }
   }
 
-  var line = frame.entries(candidates, size)
-  frame.check_counts(size, reserves, eligible: line.size)
+  frame.check_draw(candidates, size, reserves, []) catch KeepError(_) { panic("no plot is kept") }
 
+  var line = frame.entries(candidates, size)
   quadrants.line_up(edit line, next_random)
   start = luck.pick(next_random(), chances.step)
   places = steps.choose(line, start, next_random(), size, reserves)
@@ -197,8 +201,17 @@ pub fn inclusion_chances(candidates: [Candidate], size: Int) -> List<F64> fails 
     }
   }
 
+  inclusion_chances_keeping(candidates, size, []) catch KeepError(_) { panic("no plot is kept") }
+}
+
+// Returns each candidate's chance if those at the indexes in `keep` are kept. Theirs is 1, and the
+// others share the sites that are left as in `inclusion_chances`.
+pub fn inclusion_chances_keeping(candidates: [Candidate], size: Int, keep: [Int]) -> List<F64>
+    fails DrawError | KeepError {
+  frame.check_draw(candidates, size, reserves: 0, keep)
+
   var by_index = List.filled(candidates.size, 0.0)
-  for entry in frame.entries(candidates, size) {
+  for entry in frame.entries(candidates, size, keep) {
     by_index[entry.index] = chances.chance(entry.length)
   }
 

@@ -21,7 +21,7 @@ pub fn chance(length: Length) -> F64 {
 // first. In that order, whatever a capped weight can't take is passed on to the lighter ones, and
 // so is any rounding error.
 pub fn share_out(weights: [F64], size: Int) -> List<Length> {
-  require 1 <= size <= weights.size
+  require 1 <= size <= weights.size or (size == 0 and weights.is_empty())
   claim result.size == weights.size
   claim result.sum() == size * step
 

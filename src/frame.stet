@@ -1,6 +1,7 @@
 // Checks the caller's candidates, and lists those that can be chosen: the sampling frame.
 
 import ./chances { Length, step }
+import ./keeping { KeepError }
 import ./plane { Point }
 
 // A coordinate that's further than this from 0, such as -3.4e38, marks a missing position.
@@ -56,29 +57,32 @@ pub spec fn are_drawn_from(entries: [Entry], candidates: [Candidate]) -> Bool {
   }
 }
 
-// Lists the candidates that have a positive weight, with their chances in a sample of `size` sites.
-pub fn entries(candidates: [Candidate], size: Int) -> List<Entry> fails DrawError {
-  claim succeeds
-    == (1 <= size <= eligible_count(candidates) and every each in candidates { is_usable(each) })
-  claim if succeeds {
-    result.size == eligible_count(candidates) and are_drawn_from(result, candidates)
-  }
-
-  claim if succeeds {
-    every index, candidate in candidates {
-      if candidate.weight > 0.0 {
-        any entry in result { entry.index == index }
-      }
+// Lists the candidates that have a positive weight, with their chances in a sample of `size` sites
+// that keeps some plots. Call `check_draw` first.
+pub fn entries(candidates: [Candidate], size: Int, keep: [Int] = []) -> List<Entry> {
+  claim result.size == eligible_count(candidates) and are_drawn_from(result, candidates)
+  claim every index, candidate in candidates {
+    if candidate.weight > 0.0 {
+      any entry in result { entry.index == index }
     }
   }
 
-  claim if succeeds { result.sum(entry => entry.length) == size * step }
+  claim result.sum(entry => entry.length) == size * step
 
-  var indexes = eligible_indexes(candidates)
-  check_counts(size, reserves: 0, eligible: indexes.size)
+  plots = Set.of(keep)
+  var kept = List<Size>(), others = List<Size>()
+  for index, candidate in candidates {
+    if candidate.weight > 0.0 {
+      if plots.has(index) { kept.push(index) } else { others.push(index) }
+    }
+  }
 
-  indexes.sort_by(index => -candidates[index].weight)
-  lengths = chances.share_out(indexes.map(index => candidates[index].weight), size)
+  others.sort_by(index => -candidates[index].weight)
+  shares = chances.share_out(others.map(index => candidates[index].weight), size - kept.size)
+
+  // Where candidates coincide, this order affects which sample a seed gives.
+  indexes = kept + others
+  lengths = List<Length>.filled(kept.size, step) + shares
   points =
     plane.rescaled(indexes.map(index => Point { x: candidates[index].x, y: candidates[index].y }))
   List.filled_by(indexes.size, at => Entry {
@@ -88,27 +92,15 @@ pub fn entries(candidates: [Candidate], size: Int) -> List<Entry> fails DrawErro
   })
 }
 
-fn eligible_indexes(candidates: [Candidate]) -> List<Size> fails DrawError {
-  claim succeeds == every each in candidates { is_usable(each) }
-  claim if succeeds {
-    result.size == eligible_count(candidates)
-      and result.all_distinct(index => index)
-      and every index in result { index < candidates.size and candidates[index].weight > 0.0 }
-  }
+// Makes all of a draw's refusals, with those about the kept plots last.
+pub fn check_draw(candidates: [Candidate], size: Int, reserves: Int, keep: [Int])
+    fails DrawError | KeepError {
+  for index, candidate in candidates { check_candidate(candidate, index) }
+  eligible = candidates.count(candidate => candidate.weight > 0.0)
+  check_counts(size, reserves, eligible)
 
-  claim if succeeds {
-    every index, candidate in candidates {
-      if candidate.weight > 0.0 { result.has(index) }
-    }
-  }
-
-  var indexes = List<Size>()
-  for index, candidate in candidates {
-    check_candidate(candidate, index)
-    if candidate.weight > 0.0 { indexes.push(index) }
-  }
-
-  indexes
+  plots = keeping.checked_plots(keep, candidates.map(candidate => candidate.weight))
+  if not keeping.has_room(plots.size, size, eligible) { fail KeepError.too_many_kept(plots.size) }
 }
 
 pub fn check_candidate(candidate: Candidate, index: Size) fails DrawError {

@@ -1,6 +1,6 @@
 import random
-import sitesample { Candidate, inclusion_chances }
-import ./maps { row }
+import sitesample { Candidate, inclusion_chances, inclusion_chances_keeping }
+import ./maps { field, random_keep, row }
 
 fn are_near(actual: [F64], expected: [F64]) -> Bool {
   actual.size == expected.size
@@ -86,4 +86,38 @@ test "an impossible size is refused" {
   expect inclusion_chances(row([1.0]), each(0, -1)) fails :size_below_one
   expect inclusion_chances(row([1.0, 0.0, 1.0]), 3) fails :too_few_candidates(2)
   expect inclusion_chances([], 1) fails :too_few_candidates(0)
+}
+
+test "kept plots are certain, and the field's other candidates share the sites that are left" {
+  chances = inclusion_chances_keeping(field(), 5, each([0, 12], [12, 0]))
+  expect are_near(chances, List.filled_by(20, at => if at is 0 | 12 { 1.0 } else { 1.0 / 6.0 }))
+}
+
+test "keeping plots can leave a heavy candidate certain, or not" {
+  candidates = row([20.0, 4.0, 3.0, 2.0, 1.0])
+  one = inclusion_chances_keeping(candidates, 3, [4])
+  expect are_near(one, [1.0, 4.0 / 9.0, 1.0 / 3.0, 2.0 / 9.0, 1.0])
+  two = inclusion_chances_keeping(candidates, 3, [3, 4])
+  expect are_near(two, [20.0 / 27.0, 4.0 / 27.0, 1.0 / 9.0, 1.0, 1.0])
+  heaviest = inclusion_chances_keeping(candidates, 3, [0])
+  expect are_near(heaviest, [1.0, 0.8, 0.6, 0.4, 0.2])
+  expect heaviest == inclusion_chances_keeping(candidates, 3, [])
+}
+
+test "a kept plot's own weight affects no chance" {
+  weight = each(F64.from_bits(1), 1.0, F64.max_value())
+  unit = each(F64.from_bits(1), F64(2).powi(1000))
+  expect inclusion_chances_keeping(row([unit, weight, 3.0 * unit]), 2, [1]) == [0.25, 1.0, 0.75]
+}
+
+test "the chances beside kept plots agree with the textbook method" (small: List<u8>, seed: Int) {
+  weights = small.first_items(30).map(weight => F64(weight))
+  for size in 1..=weights.count(weight => weight > 0.0) {
+    keep = random_keep(row(weights), size, seed)
+    var others = copy weights
+    for index in keep { others[index] = 0.0 }
+    var expected = plain_chances(others, size - Set.of(keep).size)
+    for index in keep { expected[index] = 1.0 }
+    expect are_near(inclusion_chances_keeping(row(weights), size, keep), expected)
+  }
 }

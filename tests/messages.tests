@@ -1,6 +1,7 @@
-import sitesample { DrawError, ReplaceError, SurveyError }
+import sitesample { DrawError, KeepError, ReplaceError, SurveyError }
 
 fn draw_message(error: DrawError) -> Text { "{error}" }
+fn keep_message(error: KeepError) -> Text { "{error}" }
 fn replace_message(error: ReplaceError) -> Text { "{error}" }
 fn survey_message(error: SurveyError) -> Text { "{error}" }
 
@@ -10,6 +11,12 @@ test draw_message {
   :size_below_one        => "a sample needs at least one site"
   :negative_reserves     => "the number of reserves is negative"
   :too_few_candidates(7) => "more sites were requested than the 7 that have a positive weight"
+}
+
+test keep_message {
+  :not_a_candidate(-7) => "there's no candidate at index -7 to keep"
+  :zero_weight(7)      => "the candidate at index 7 can't be kept, since its weight is 0"
+  :too_many_kept(7)    => "the size has to be more than the number of kept plots, 7"
 }
 
 test replace_message {

@@ -1,0 +1,37 @@
+// Checks the plots that a caller wants to keep as main sites.
+
+// Why plots can't be kept. These aren't cases of `DrawError` or `SurveyError`, since a new case
+// would break every program that matches on all of theirs.
+pub type KeepError =
+  | not_a_candidate(Int)
+  | zero_weight(Size)
+  | too_many_kept(Size)  // This holds the number of different plots that were to be kept.
+
+KeepError is Shown {
+  fn text(self) -> Text {
+    match self {
+      :not_a_candidate(index) => "there's no candidate at index {index} to keep"
+      :zero_weight(index) => "the candidate at index {index} can't be kept, since its weight is 0"
+      :too_many_kept(count) => "the size has to be more than the number of kept plots, {count}"
+    }
+  }
+}
+
+// Returns the different plots in `keep`, given the weights of the whole list of candidates.
+pub fn checked_plots(keep: [Int], weights: [F64]) -> Set<Int> fails KeepError {
+  for index in keep {
+    if not (0 <= index < weights.size) { fail :not_a_candidate(index) }
+  }
+
+  for index in keep {
+    if weights[index] == 0.0 { fail :zero_weight(index) }
+  }
+
+  Set.of(keep)
+}
+
+// Whether this many plots can be kept, out of `eligible` candidates with weight. Any others need a
+// site to share, or they'd have no chance, and nothing would stand for them in the analysis.
+pub fn has_room(kept: Size, size: Int, eligible: Size) -> Bool {
+  kept < size or (kept == size and size == eligible)
+}

@@ -105,9 +105,23 @@ pub fn draw(
     }
   }
 
-  frame.check_draw(candidates, size, reserves, []) catch KeepError(_) { panic("no plot is kept") }
+  draw_keeping(candidates, size, reserves, [], next_random) catch KeepError(_) {
+    panic("no plot is kept")
+  }
+}
 
-  var line = frame.entries(candidates, size)
+// Draws as `draw` does, with the chances that `inclusion_chances_keeping` gives. So the candidates
+// at the indexes in `keep` are main sites, and count towards `size`.
+pub fn draw_keeping(
+  candidates: [Candidate],
+  size: Int,
+  reserves: Int,
+  keep: [Int],
+  next_random: fn() -> Fraction,
+) -> Sample fails DrawError | KeepError {
+  frame.check_draw(candidates, size, reserves, keep)
+
+  var line = frame.entries(candidates, size, keep)
   quadrants.line_up(edit line, next_random)
   start = luck.pick(next_random(), chances.step)
   places = steps.choose(line, start, next_random(), size, reserves)

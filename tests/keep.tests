@@ -1,0 +1,84 @@
+import random
+import sitesample { Candidate, Sample, draw, draw_keeping, inclusion_chances_keeping }
+import ./maps { Crowded, are_near, crowded, defined_score, field, indexes, random_keep, row }
+
+fn keeping(candidates: [Candidate], size: Int, reserves: Int, keep: [Int], seed: Int) -> Sample {
+  var rng = random.new(seed)
+  draw_keeping(candidates, size, reserves, keep, () => rng.float())
+}
+
+test "keeping no plots gives the field's ordinary sample" {
+  sample = keeping(field(), 5, 2, [], seed: 1)
+  expect indexes(sample.sites) == [19, 5, 7, 15, 8] and indexes(sample.reserves) == [14, 11]
+}
+
+test "kept plots take their places in the visiting order, however they're listed" {
+  sample = keeping(field(), 5, 2, each([0, 12], [12, 0]), seed: 1)
+  expect indexes(sample.sites) == [16, 0, 12, 1, 9] and indexes(sample.reserves) == [19, 11]
+  sixth = 1.0 / 6.0
+  expect are_near(sample.sites.map(site => site.chance), [sixth, 1.0, 1.0, sixth, sixth])
+  expect are_near(sample.analysis_weights(), [6.0, 1.0, 1.0, 6.0, 6.0])
+  expect sample.score().is_near(sixth, 1e-9)
+}
+
+test "an inaccessible kept plot is replaced like any other site" {
+  var sample = keeping(field(), 5, 2, [0, 12], seed: 1)
+  expect sample.replace(12).index == 19
+  expect indexes(sample.sites) == [16, 0, 19, 1, 9] and indexes(sample.inaccessible) == [12]
+  expect are_near(sample.analysis_weights(), [4.75, 1.0, 4.75, 4.75, 4.75])
+  expect sample.score().is_near(2.0 / 9.0, 1e-9)
+}
+
+test "the lightest plot is kept beside one that's certain by its weight" {
+  sample = keeping(row([20.0, 4.0, 3.0, 2.0, 1.0]), 3, 1, [4], seed: 1)
+  expect indexes(sample.sites) == [3, 4, 0] and indexes(sample.reserves) == [1]
+  expect are_near(sample.analysis_weights(), [3.0, 1.0, 1.0])
+  expect sample.score().is_near(32.0 / 243.0, 1e-9)
+}
+
+test "the most extreme weights and random numbers still keep a plot" {
+  fraction = each(0.0, 1.0 - F64.epsilon() / 2.0)
+  candidates = row([F64.max_value(), F64.from_bits(1), F64.max_value()])
+  sample = draw_keeping(candidates, 2, 1, [1], () => fraction)
+  expect sample.sites.any(site => site.index == 1 and site.chance == 1.0)
+}
+
+test "keeping plots gives what a huge weight would, from the same random numbers" (
+  spots: List<Crowded>,
+  seed: Int,
+) {
+  candidates = crowded(spots.first_items(30))
+  eligible = candidates.count(candidate => candidate.weight > 0.0)
+  var rng = random.new(seed), faked_rng = random.new(seed), plain_rng = random.new(seed)
+  for size in 1..=eligible {
+    keep = random_keep(candidates, size, seed)
+    var faked = copy candidates
+    for index in keep { faked[index].weight = 1e30 }
+
+    sample = draw_keeping(candidates, size, eligible - size, keep, () => rng.float())
+    expected = draw(faked, size, eligible - size, () => faked_rng.float())
+    expect sample.sites == expected.sites and sample.reserves == expected.reserves
+    _ = draw(candidates, size, 0, () => plain_rng.float())
+  }
+
+  expect rng.float() == plain_rng.float()
+}
+
+test "the score and the analysis weights use the new chances, through every replacement" (
+  spots: List<Crowded>,
+  number: u8,
+  seed: Int,
+) {
+  candidates = row([1.0]) + crowded(spots.first_items(30))
+  eligible = candidates.count(candidate => candidate.weight > 0.0)
+  size = 1 + Int(number) % eligible
+  keep = random_keep(candidates, size, seed)
+  chances = inclusion_chances_keeping(candidates, size, keep)
+  var sample = keeping(candidates, size, eligible - size, keep, seed)
+  loop {
+    expect sample.score().is_near(defined_score(candidates, chances, indexes(sample.sites)), 1e-12)
+    expect sample.analysis_weights().sum().is_near(F64(eligible), 1e-12)
+    if sample.reserves.is_empty() { break }
+    _ = sample.replace(sample.sites[sample.reserves.size % size].index)
+  }
+}

@@ -5,7 +5,8 @@
 pub type KeepError =
   | not_a_candidate(Int)
   | zero_weight(Size)
-  | too_many_kept(Size)  // This holds the number of different plots that were to be kept.
+  | too_many_kept(Size)           // This holds the number of different plots that were to be kept.
+  | too_many_kept_in(Text, Size)  // The same, for the stratum with this name.
 
 KeepError is Shown {
   fn text(self) -> Text {
@@ -13,6 +14,8 @@ KeepError is Shown {
       :not_a_candidate(index) => "there's no candidate at index {index} to keep"
       :zero_weight(index) => "the candidate at index {index} can't be kept, since its weight is 0"
       :too_many_kept(count) => "the size has to be more than the number of kept plots, {count}"
+      :too_many_kept_in(name, count) =>
+        "the size of the stratum \"{name}\" has to be more than its number of kept plots, {count}"
     }
   }
 }

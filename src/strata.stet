@@ -1,6 +1,7 @@
 // Checks a survey's plan and candidates, and sorts the candidates into their strata.
 
 import ./frame { Candidate, DrawError }
+import ./keeping { KeepError }
 
 // A candidate, and the name of its stratum. With a weight of 0, that needn't be in the plan.
 pub data SurveyCandidate { stratum: Text, x: F64, y: F64, weight: F64 = 1.0 }
@@ -64,7 +65,8 @@ pub spec fn can_be_drawn(candidates: [SurveyCandidate], plan: [StratumPlan]) -> 
 }
 
 // For each stratum in the plan, returns the indexes of its candidates that have a positive weight.
-// This makes all of a survey's refusals, so that none comes after a random number has been used.
+// This and `kept_members` make all of a survey's refusals, so that none comes after a random number
+// has been used.
 pub fn members(candidates: [SurveyCandidate], plan: [StratumPlan]) -> List<List<Size>>
     fails SurveyError {
   claim succeeds == can_be_drawn(candidates, plan)
@@ -81,6 +83,31 @@ pub fn members(candidates: [SurveyCandidate], plan: [StratumPlan]) -> List<List<
   }
 
   groups
+}
+
+// For each of the groups that `members` returns, lists the positions in it of its kept plots.
+pub fn kept_members(
+  groups: [List<Size>],
+  candidates: [SurveyCandidate],
+  plan: [StratumPlan],
+  keep: [Int],
+) -> List<List<Int>> fails KeepError {
+  plots = keeping.checked_plots(keep, candidates.map(candidate => candidate.weight))
+  var by_stratum = List<List<Int>>()
+  for at, group in groups {
+    var kept = List<Int>()
+    for member, index in group {
+      if plots.has(index) { kept.push(member) }
+    }
+
+    if not keeping.has_room(kept.size, plan[at].size, eligible: group.size) {
+      fail :too_many_kept_in(plan[at].name, kept.size)
+    }
+
+    by_stratum.push(kept)
+  }
+
+  by_stratum
 }
 
 fn positions_by_name(plan: [StratumPlan]) -> Map<Text, Size> fails SurveyError {

@@ -116,13 +116,28 @@ pub fn draw_survey(
     turns.are_in_own_order(result.order, sizes_of(result.strata))
   }
 
+  draw_survey_keeping(candidates, plan, [], next_random) catch KeepError(_) {
+    panic("no plot is kept")
+  }
+}
+
+// Draws as `draw_survey` does, and keeps the candidates at the indexes in `keep` as main sites.
+// Each counts towards its own stratum's size, and moves no other's sites or reserves.
+pub fn draw_survey_keeping(
+  candidates: [SurveyCandidate],
+  plan: [StratumPlan],
+  keep: [Int],
+  next_random: fn() -> Fraction,
+) -> Survey fails SurveyError | KeepError {
+  groups = strata.members(candidates, plan)
+  kept = strata.kept_members(groups, candidates, plan, keep)
   var drawn = List<Stratum>()
-  for at, members in strata.members(candidates, plan) {
+  for at, members in groups {
     invariant drawn.size == at and every done, stratum in drawn {
       stratum.meets(plan[done], candidates) and stratum.reserves.size == plan[done].reserves
     }
 
-    drawn.push(draw_stratum(candidates, members, plan[at], next_random))
+    drawn.push(draw_stratum(candidates, members, plan[at], kept[at], next_random))
   }
 
   sizes: List<Size> = drawn.map(stratum => stratum.sites.size)
@@ -135,10 +150,12 @@ pub fn draw_survey(
 }
 
 // Candidates with no weight don't affect a draw, so this leaves out all but the stratum's members.
+// `kept` holds positions among those.
 fn draw_stratum(
   candidates: [SurveyCandidate],
   members: [Size],
   wanted: StratumPlan,
+  kept: [Int],
   next_random: fn() -> Fraction,
 ) -> Stratum {
   proved require strata.are_members(members, candidates, wanted.name)
@@ -146,7 +163,10 @@ fn draw_stratum(
 
   StratumPlan { name, size, reserves } = wanted
   own = members.map(index => candidates[index].plain())
-  sample = draw(own, size, reserves, next_random) catch _ { panic("the stratum was checked") }
+  sample = draw_keeping(own, size, reserves, kept, next_random) catch _ {
+    panic("the stratum was checked")
+  }
+
   Stratum {
     name,
     sites: sample.sites.map(site => in_survey(site, name, members)),
@@ -260,11 +280,25 @@ pub fn Survey.analysis_weights(self) -> List<F64> {
 // ignored, even if a draw would refuse them.
 pub fn survey_chances(candidates: [SurveyCandidate], plan: [StratumPlan]) -> List<F64>
     fails SurveyError {
+  survey_chances_keeping(candidates, plan, []) catch KeepError(_) { panic("no plot is kept") }
+}
+
+// Returns the chances as `survey_chances` does, if the candidates at the indexes in `keep` are
+// kept.
+pub fn survey_chances_keeping(
+  candidates: [SurveyCandidate],
+  plan: [StratumPlan],
+  keep: [Int],
+) -> List<F64> fails SurveyError | KeepError {
   groups = strata.members(candidates, plan.map(stratum => StratumPlan { ..stratum, reserves: 0 }))
+  kept = strata.kept_members(groups, candidates, plan, keep)
   var by_index = List.filled(candidates.size, 0.0)
   for at, members in groups {
     own = members.map(index => candidates[index].plain())
-    own_chances = inclusion_chances(own, plan[at].size) catch _ { panic("the stratum was checked") }
+    own_chances = inclusion_chances_keeping(own, plan[at].size, kept[at]) catch _ {
+      panic("the stratum was checked")
+    }
+
     for member, index in members { by_index[index] = own_chances[member] }
   }
 

@@ -14,9 +14,10 @@ test draw_message {
 }
 
 test keep_message {
-  :not_a_candidate(-7) => "there's no candidate at index -7 to keep"
-  :zero_weight(7)      => "the candidate at index 7 can't be kept, since its weight is 0"
-  :too_many_kept(7)    => "the size has to be more than the number of kept plots, 7"
+  :not_a_candidate(-7)        => "there's no candidate at index -7 to keep"
+  :zero_weight(7)             => "the candidate at index 7 can't be kept, since its weight is 0"
+  :too_many_kept(7)           => "the size has to be more than the number of kept plots, 7"
+  :too_many_kept_in("fen", 7) => `the size of the stratum "fen" has to be more than its number of kept plots, 7`
 }
 
 test replace_message {

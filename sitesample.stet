@@ -119,6 +119,41 @@ pub fn draw_keeping(
   keep: [Int],
   next_random: fn() -> Fraction,
 ) -> Sample fails DrawError | KeepError {
+  claim succeeds == frame.can_be_drawn(candidates, size, reserves, keep)
+  claim if succeeds {
+    every index in keep {
+      result.sites.any(site => site.index == index and site.chance == 1.0)
+    }
+  }
+
+  // The rest is as for `draw`.
+  claim if succeeds {
+    result.sites.size == size and result.reserves.size == reserves
+  }
+
+  claim if succeeds {
+    every site in result.sites + result.reserves {
+      is_eligible(site, candidates)
+        and identical(site.chance, inclusion_chances_keeping(candidates, size, keep)[site.index])
+    }
+  }
+
+  claim if succeeds {
+    every index, chance in inclusion_chances_keeping(candidates, size, keep) {
+      if chance == 1.0 { result.sites.any(site => site.index == index) }
+    }
+  }
+
+  claim if succeeds {
+    is_permutation(result.line, frame.entries(candidates, size, keep))
+  }
+
+  claim if succeeds {
+    any luck.pick(_, count) returned start {
+      count == chances.step and are_marked(result.sites, result.line, start)
+    }
+  }
+
   frame.check_draw(candidates, size, reserves, keep)
 
   var line = frame.entries(candidates, size, keep)
@@ -131,6 +166,16 @@ pub fn draw_keeping(
   prove every site in chosen { analysis.is_chance(site.chance) }
   prove identical(chosen[..size] + chosen[size..], chosen)
   prove are_marked(chosen[..size], line, start)
+  prove every index in keep {
+    any entry in line { entry.index == index and entry.length == chances.step }
+  }
+
+  prove every entry in line {
+    if entry.length == chances.step {
+      chosen[..size].any(site => site.index == entry.index and site.chance == 1.0)
+    }
+  }
+
   Sample { sites: chosen[..size], reserves: chosen[size..], line }
 }
 
@@ -222,10 +267,43 @@ pub fn inclusion_chances(candidates: [Candidate], size: Int) -> List<F64> fails 
 // others share the sites that are left as in `inclusion_chances`.
 pub fn inclusion_chances_keeping(candidates: [Candidate], size: Int, keep: [Int]) -> List<F64>
     fails DrawError | KeepError {
+  claim succeeds == frame.can_be_drawn(candidates, size, 0, keep)
+  claim never panics
+  claim if succeeds { result.size == candidates.size }
+  claim if succeeds {
+    every index in keep { result[index] == 1.0 }
+  }
+
+  // The rest is as for `inclusion_chances`. So no candidate with weight loses its chance.
+  claim if succeeds {
+    every index, chance in result {
+      0.0 <= chance <= 1.0 and (chance > 0.0) == (candidates[index].weight > 0.0)
+    }
+  }
+
+  claim if succeeds {
+    every entry in frame.entries(candidates, size, keep) {
+      identical(result[entry.index], chances.chance(entry.length))
+    }
+  }
+
   frame.check_draw(candidates, size, reserves: 0, keep)
 
   var by_index = List.filled(candidates.size, 0.0)
-  for entry in frame.entries(candidates, size, keep) {
+  entries = frame.entries(candidates, size, keep)
+  prove every index in keep {
+    any entry in entries { entry.index == index and entry.length == chances.step }
+  }
+
+  for at, entry in entries {
+    invariant every done in entries[..at] {
+      identical(by_index[done.index], chances.chance(done.length))
+    }
+
+    invariant every index, chance in by_index {
+      0.0 <= chance <= 1.0 and if chance > 0.0 { candidates[index].weight > 0.0 }
+    }
+
     by_index[entry.index] = chances.chance(entry.length)
   }
 

@@ -50,6 +50,24 @@ pub spec fn eligible_count(candidates: [Candidate]) -> Int {
   candidates.count(candidate => candidate.weight > 0.0)
 }
 
+spec fn have_weight(indexes: [Int], candidates: [Candidate]) -> Bool {
+  every index in indexes {
+    0 <= index < candidates.size and candidates[index].weight > 0.0
+  }
+}
+
+// There's no reason to refuse the draw.
+pub spec fn can_be_drawn(candidates: [Candidate], size: Int, reserves: Int, keep: [Int]) -> Bool {
+  kept = keeping.count_below(candidates.size, keep)
+  size >= 1
+    and reserves >= 0
+    and size + reserves <= eligible_count(candidates)
+    and (every each in candidates { is_usable(each) })
+    and have_weight(keep, candidates)
+    and kept <= size
+    and if kept < eligible_count(candidates) { kept < size }
+}
+
 // Each entry stands for a different candidate, whose weight is positive.
 pub spec fn are_drawn_from(entries: [Entry], candidates: [Candidate]) -> Bool {
   entries.all_distinct(entry => entry.index) and every entry in entries {
@@ -58,8 +76,10 @@ pub spec fn are_drawn_from(entries: [Entry], candidates: [Candidate]) -> Bool {
 }
 
 // Lists the candidates that have a positive weight, with their chances in a sample of `size` sites
-// that keeps some plots. Call `check_draw` first.
+// that keeps some plots.
 pub fn entries(candidates: [Candidate], size: Int, keep: [Int] = []) -> List<Entry> {
+  proved require can_be_drawn(candidates, size, 0, keep)
+  claim never panics
   claim result.size == eligible_count(candidates) and are_drawn_from(result, candidates)
   claim every index, candidate in candidates {
     if candidate.weight > 0.0 {
@@ -68,23 +88,26 @@ pub fn entries(candidates: [Candidate], size: Int, keep: [Int] = []) -> List<Ent
   }
 
   claim result.sum(entry => entry.length) == size * step
-
-  plots = Set.of(keep)
-  var kept = List<Size>(), others = List<Size>()
-  for index, candidate in candidates {
-    if candidate.weight > 0.0 {
-      if plots.has(index) { kept.push(index) } else { others.push(index) }
-    }
+  claim every entry in result {
+    if keep.has(entry.index) { entry.length == step }
   }
 
-  others.sort_by(index => -candidates[index].weight)
-  shares = chances.share_out(others.map(index => candidates[index].weight), size - kept.size)
+  (kept, others) = kept_and_others(candidates, keep)
+  prove every index in others { index < candidates.size }
+  weights = others.map(index => candidates[index].weight)
+  prove 1 <= size - kept.size <= weights.size or (size - kept.size == 0 and weights.is_empty())
+  certain = List<Length>.filled(kept.size, step)
+  proof sum_bounds(certain, length => length, step, step)
+  prove certain.sum() == kept.size * step
+  lengths = certain + chances.share_out(weights, size - kept.size)
+  prove lengths.sum() == size * step
 
   // Where candidates coincide, this order affects which sample a seed gives.
   indexes = kept + others
-  lengths = List<Length>.filled(kept.size, step) + shares
+  prove every index in indexes { index < candidates.size }
   points =
     plane.rescaled(indexes.map(index => Point { x: candidates[index].x, y: candidates[index].y }))
+  prove points.size == indexes.size and lengths.size == indexes.size
   List.filled_by(indexes.size, at => Entry {
     index: indexes[at],
     point: points[at],
@@ -92,18 +115,65 @@ pub fn entries(candidates: [Candidate], size: Int, keep: [Int] = []) -> List<Ent
   })
 }
 
+// Divides the indexes of the candidates that have a positive weight. The others come heaviest
+// first.
+fn kept_and_others(candidates: [Candidate], keep: [Int]) -> (List<Size>, List<Size>) {
+  proved require have_weight(keep, candidates)
+  claim never panics
+  claim result.0.size + result.1.size == eligible_count(candidates)
+  claim (result.0 + result.1).all_distinct(index => index)
+  claim every index in result.0 + result.1 {
+    index < candidates.size and candidates[index].weight > 0.0
+  }
+
+  claim every index, candidate in candidates {
+    if candidate.weight > 0.0 { (result.0 + result.1).has(index) }
+  }
+
+  claim every index in result.1 { not keep.has(index) }
+  claim result.0.size == keeping.count_below(candidates.size, keep)
+
+  is_kept = keeping.flags(keep, candidates.size)
+  var kept = List<Size>(), others = List<Size>()
+  for index, candidate in candidates {
+    invariant kept.size == keeping.count_below(index, keep)
+    invariant kept.all_distinct(each => each) and others.all_distinct(each => each)
+    invariant every each in kept { each < index and keep.has(each) }
+    invariant every each in others { each < index and not keep.has(each) }
+    invariant every each in 0..index {
+      if candidates[each].weight > 0.0 { kept.has(each) or others.has(each) }
+    }
+
+    if candidate.weight > 0.0 {
+      if is_kept[index] { kept.push(index) } else { others.push(index) }
+    }
+  }
+
+  others.sort_by(index => -candidates[index].weight)
+  (kept, others)
+}
+
 // Makes all of a draw's refusals, with those about the kept plots last.
 pub fn check_draw(candidates: [Candidate], size: Int, reserves: Int, keep: [Int])
     fails DrawError | KeepError {
+  claim succeeds == can_be_drawn(candidates, size, reserves, keep)
+  claim never panics
+
   for index, candidate in candidates { check_candidate(candidate, index) }
   eligible = candidates.count(candidate => candidate.weight > 0.0)
   check_counts(size, reserves, eligible)
 
-  plots = keeping.checked_plots(keep, candidates.map(candidate => candidate.weight))
-  if not keeping.has_room(plots.size, size, eligible) { fail KeepError.too_many_kept(plots.size) }
+  keeping.check_plots(keep, candidates.map(candidate => candidate.weight))
+  flags = keeping.flags(keep, candidates.size)
+  prove flags == range_list(0, candidates.size).map(index => keep.has(index))
+  kept = flags.count(is_kept => is_kept)
+  prove kept == range_list(0, candidates.size).count(index => keep.has(index))
+  if not keeping.has_room(kept, size, eligible) { fail KeepError.too_many_kept(kept) }
 }
 
 pub fn check_candidate(candidate: Candidate, index: Size) fails DrawError {
+  claim succeeds == is_usable(candidate)
+
   // A candidate with no weight is never visited, so any finite position will do.
   limit = if candidate.weight > 0.0 { coordinate_limit } else { F64.max_value() }
   if not (candidate.x.abs() <= limit and candidate.y.abs() <= limit) {

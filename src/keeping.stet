@@ -20,8 +20,15 @@ KeepError is Shown {
   }
 }
 
-// Returns the different plots in `keep`, given the weights of the whole list of candidates.
-pub fn checked_plots(keep: [Int], weights: [F64]) -> Set<Int> fails KeepError {
+// How many different plots are kept, among the indexes below `end`.
+pub spec fn count_below(end: Int, keep: [Int]) -> Int {
+  range_list(0, end).count(index => keep.has(index))
+}
+
+// `weights` are those of the whole list of candidates.
+pub fn check_plots(keep: [Int], weights: [F64]) fails KeepError {
+  claim succeeds == every index in keep { 0 <= index < weights.size and weights[index] != 0.0 }
+
   for index in keep {
     if not (0 <= index < weights.size) { fail :not_a_candidate(index) }
   }
@@ -29,8 +36,21 @@ pub fn checked_plots(keep: [Int], weights: [F64]) -> Set<Int> fails KeepError {
   for index in keep {
     if weights[index] == 0.0 { fail :zero_weight(index) }
   }
+}
 
-  Set.of(keep)
+// For each of `count` candidates, returns whether it's kept.
+pub fn flags(keep: [Int], count: Size) -> List<Bool> {
+  require every index in keep { 0 <= index < count }
+  claim result.size == count and every index, is_kept in result { is_kept == keep.has(index) }
+
+  var is_kept = List.filled(count, false)
+  for at, index in keep {
+    invariant every each, flag in is_kept { flag == keep[..at].has(each) }
+
+    is_kept[index] = true
+  }
+
+  is_kept
 }
 
 // Whether this many plots can be kept, out of `eligible` candidates with weight. Any others need a

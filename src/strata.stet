@@ -92,12 +92,14 @@ pub fn kept_members(
   plan: [StratumPlan],
   keep: [Int],
 ) -> List<List<Int>> fails KeepError {
-  plots = keeping.checked_plots(keep, candidates.map(candidate => candidate.weight))
+  keeping.check_plots(keep, candidates.map(candidate => candidate.weight))
+
+  is_kept = keeping.flags(keep, candidates.size)
   var by_stratum = List<List<Int>>()
   for at, group in groups {
     var kept = List<Int>()
     for member, index in group {
-      if plots.has(index) { kept.push(member) }
+      if is_kept[index] { kept.push(member) }
     }
 
     if not keeping.has_room(kept.size, plan[at].size, eligible: group.size) {

@@ -100,3 +100,45 @@ pub fn numbers_wasted(
 
   0
 }
+
+// Whatever the random numbers, either every kept plot is a main site, or the draw is refused before
+// it has used any.
+pub fn sample_keeps_its_plots(
+  candidates: [Candidate],
+  size: Int,
+  reserves: Int,
+  keep: [Int],
+  numbers: [Fraction],
+) -> Bool {
+  claim result
+
+  var used = 0
+  sample = sitesample.draw_keeping(candidates, size, reserves, keep, () => {
+    used += 1
+    numbers[used - 1]
+  }) catch _ {
+    return used == 0
+  }
+
+  keep.all(index => sample.sites.any(site => site.index == index))
+}
+
+// The same for a survey in strata.
+pub fn survey_keeps_its_plots(
+  candidates: [SurveyCandidate],
+  plan: [StratumPlan],
+  keep: [Int],
+  numbers: [Fraction],
+) -> Bool {
+  claim result
+
+  var used = 0
+  drawn = sitesample.draw_survey_keeping(candidates, plan, keep, () => {
+    used += 1
+    numbers[used - 1]
+  }) catch _ {
+    return used == 0
+  }
+
+  keep.all(index => drawn.sites.any(site => site.index == index))
+}

@@ -64,6 +64,28 @@ pub spec fn can_be_drawn(candidates: [SurveyCandidate], plan: [StratumPlan]) -> 
     }
 }
 
+// There's no reason to refuse the kept plots.
+pub spec fn can_be_kept(candidates: [SurveyCandidate], plan: [StratumPlan], keep: [Int]) -> Bool {
+  (every index in keep {
+    0 <= index < candidates.size and candidates[index].weight > 0.0
+  }) and every stratum in plan { leaves_room(candidates, stratum, keep) }
+}
+
+spec fn leaves_room(candidates: [SurveyCandidate], stratum: StratumPlan, keep: [Int]) -> Bool {
+  kept = members_below(candidates.size, candidates, stratum.name).count(index => keep.has(index))
+  kept <= stratum.size and if kept < member_count(candidates, stratum.name) { kept < stratum.size }
+}
+
+// The indexes below `end` of the stratum's candidates that have a positive weight.
+spec fn members_below(end: Int, candidates: [SurveyCandidate], stratum: Str) -> [Int] {
+  claim every index, each in candidates {
+    if index < end and each.is_member(stratum) { result.has(index) }
+  }
+
+  range_list(0, end)
+    .filter(index => candidates.get(index) is some(each) and each.is_member(stratum))
+}
+
 // For each stratum in the plan, returns the indexes of its candidates that have a positive weight.
 // This and `kept_members` make all of a survey's refusals, so that none comes after a random number
 // has been used.
@@ -75,7 +97,27 @@ pub fn members(candidates: [SurveyCandidate], plan: [StratumPlan]) -> List<List<
       and every at, group in result { are_members(group, candidates, plan[at].name) }
   }
 
+  claim if succeeds {
+    every at, group in result {
+      group == members_below(candidates.size, candidates, plan[at].name)
+    }
+  }
+
+  claim if succeeds {
+    every index, each in candidates {
+      if each.weight > 0.0 {
+        any group in result { group.has(index) }
+      }
+    }
+  }
+
   groups = grouped(candidates, plan)
+  prove every at, stratum in plan {
+    every index, each in candidates {
+      if each.is_member(stratum.name) { groups[at].has(index) }
+    }
+  }
+
   for at, stratum in plan {
     frame.check_counts(stratum.size, stratum.reserves, eligible: groups[at].size) catch reason {
       fail :bad_stratum(stratum.name, reason)
@@ -92,16 +134,38 @@ pub fn kept_members(
   plan: [StratumPlan],
   keep: [Int],
 ) -> List<List<Int>> fails KeepError {
+  proved require groups.size == plan.size, every each in candidates { each.weight >= 0.0 }
+  proved require every at, group in groups {
+    are_members(group, candidates, plan[at].name)
+      and group == members_below(candidates.size, candidates, plan[at].name)
+  }
+
+  claim succeeds == can_be_kept(candidates, plan, keep)
+  claim if succeeds {
+    result.size == groups.size and every at, kept in result { has_all_kept(kept, groups[at], keep) }
+  }
+
   keeping.check_plots(keep, candidates.map(candidate => candidate.weight))
 
   is_kept = keeping.flags(keep, candidates.size)
   var by_stratum = List<List<Int>>()
   for at, group in groups {
+    invariant by_stratum.size == at
+    invariant every done, kept in by_stratum { has_all_kept(kept, groups[done], keep) }
+    invariant every done in 0..at { leaves_room(candidates, plan[done], keep) }
+
     var kept = List<Int>()
     for member, index in group {
+      invariant kept.size == group[..member].count(each => keep.has(each))
+      invariant has_all_kept(kept, group[..member], keep)
+
       if is_kept[index] { kept.push(member) }
     }
 
+    prove kept.size
+      == members_below(candidates.size, candidates, plan[at].name).count(index => keep.has(index))
+    prove keeping.has_room(kept.size, plan[at].size, group.size)
+      == leaves_room(candidates, plan[at], keep)
     if not keeping.has_room(kept.size, plan[at].size, eligible: group.size) {
       fail :too_many_kept_in(plan[at].name, kept.size)
     }
@@ -110,6 +174,12 @@ pub fn kept_members(
   }
 
   by_stratum
+}
+
+spec fn has_all_kept(positions: [Int], group: [Size], keep: [Int]) -> Bool {
+  every member, index in group {
+    if keep.has(index) { positions.has(member) }
+  }
 }
 
 fn positions_by_name(plan: [StratumPlan]) -> Map<Text, Size> fails SurveyError {
@@ -141,6 +211,7 @@ fn grouped(candidates: [SurveyCandidate], plan: [StratumPlan]) -> List<List<Size
   var groups = List.filled(plan.size, List<Size>())
   for index, candidate in candidates {
     invariant every at, group in groups { are_members(group, candidates[..index], plan[at].name) }
+    invariant every at, group in groups { group == members_below(index, candidates, plan[at].name) }
 
     frame.check_candidate(candidate.plain(), index) catch reason { fail :bad_candidate(reason) }
     if candidate.weight > 0.0 {

@@ -89,6 +89,10 @@ pub spec fn is_fair_order(sites: [SurveySite], plan: [StratumPlan]) -> Bool {
   }
 }
 
+spec fn is_certain_in(sites: [SurveySite], index: Int) -> Bool {
+  sites.any(site => site.index == index and site.chance == 1.0)
+}
+
 spec fn sizes_of(drawn: [Stratum]) -> [Size] { drawn.map(stratum => Size(stratum.sites.size)) }
 
 spec fn visits_to(sites: [SurveySite], stratum: Str) -> Int {
@@ -129,6 +133,25 @@ pub fn draw_survey_keeping(
   keep: [Int],
   next_random: fn() -> Fraction,
 ) -> Survey fails SurveyError | KeepError {
+  claim succeeds
+    == (strata.can_be_drawn(candidates, plan) and strata.can_be_kept(candidates, plan, keep))
+  claim if succeeds {
+    every index in keep { is_certain_in(result.sites, index) }
+  }
+
+  // The rest is as for `draw_survey`.
+  claim if succeeds {
+    result.strata.size == plan.size and every at, stratum in result.strata {
+      stratum.meets(plan[at], candidates) and stratum.reserves.size == plan[at].reserves
+    }
+  }
+
+  claim if succeeds { is_fair_order(result.sites, plan) }
+  claim if succeeds { turns.follow_the_rule(result.order, sizes_of(result.strata)) }
+  claim if succeeds {
+    turns.are_in_own_order(result.order, sizes_of(result.strata))
+  }
+
   groups = strata.members(candidates, plan)
   kept = strata.kept_members(groups, candidates, plan, keep)
   var drawn = List<Stratum>()
@@ -137,7 +160,17 @@ pub fn draw_survey_keeping(
       stratum.meets(plan[done], candidates) and stratum.reserves.size == plan[done].reserves
     }
 
+    invariant every done, stratum in drawn {
+      every index in groups[done] {
+        if keep.has(index) { is_certain_in(stratum.sites, index) }
+      }
+    }
+
     drawn.push(draw_stratum(candidates, members, plan[at], kept[at], next_random))
+  }
+
+  prove every index in keep {
+    any stratum in drawn { is_certain_in(stratum.sites, index) }
   }
 
   sizes: List<Size> = drawn.map(stratum => stratum.sites.size)
@@ -145,6 +178,7 @@ pub fn draw_survey_keeping(
   sites = order.map(turn => drawn[turn.stratum].sites[turn.at])
   proof turns.none_repeats(order, sizes)
   proof fair_turns_give_fair_order(order, sizes, sites, plan)
+  proof certain_sites_are_visited(order, sizes, sites, drawn, keep)
   entries = on_one_map(drawn, candidates)
   Survey { strata: drawn, sites, order, entries }
 }
@@ -160,6 +194,9 @@ fn draw_stratum(
 ) -> Stratum {
   proved require strata.are_members(members, candidates, wanted.name)
   claim result.meets(wanted, candidates) and result.reserves.size == wanted.reserves
+  claim every member, index in members {
+    if kept.has(member) { is_certain_in(result.sites, index) }
+  }
 
   StratumPlan { name, size, reserves } = wanted
   own = members.map(index => candidates[index].plain())

@@ -156,3 +156,14 @@ pub proof fn none_repeats(turns: [Turn], sizes: [Size]) {
     count_grows(turns, place, later)
   }
 }
+
+// Every site has a place.
+pub proof fn none_is_missed(turns: [Turn], sizes: [Size], stratum: Int, at: Int) {
+  require are_in_own_order(turns, sizes), are_fair(turns, sizes), turns.size == sizes.sum()
+  require 0 <= stratum < sizes.size, 0 <= at < sizes[stratum]
+  claim turns.any(turn => turn.stratum == stratum and turn.at == at)
+
+  prove places_of(turns, stratum) == sizes[stratum]
+
+  has_had_its_turn(turns, sizes, stratum, at, turns.size)
+}

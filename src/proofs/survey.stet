@@ -25,3 +25,32 @@ proof fn fair_turns_give_fair_order(
     }
   }
 }
+
+// A certain site of any stratum is in the visiting order.
+proof fn certain_sites_are_visited(
+  order: [Turn],
+  sizes: [Size],
+  sites: [SurveySite],
+  drawn: [Stratum],
+  keep: [Int],
+) {
+  require sizes.size == drawn.size, every at, stratum in drawn { sizes[at] == stratum.sites.size }
+  require sites.size == order.size, order.size == sizes.sum()
+  require turns.are_in_own_order(order, sizes)
+  require every stop in 0..=order.size { turns.are_fair(order[..stop], sizes) }
+  require every place, turn in order { identical(sites[place], drawn[turn.stratum].sites[turn.at]) }
+  require every index in keep {
+    any stratum in drawn { is_certain_in(stratum.sites, index) }
+  }
+
+  claim every index in keep { is_certain_in(sites, index) }
+
+  prove turns.are_fair(order[..order.size], sizes)
+  prove every at, stratum in drawn {
+    every own, site in stratum.sites {
+      any each in sites { identical(each, site) }
+    }
+  } by {
+    turns.none_is_missed(order, sizes, at, own)
+  }
+}

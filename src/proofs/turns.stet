@@ -175,3 +175,14 @@ proof fn count_grows(turns: [Turn], place: Int, later: Int) {
 
   if place + 1 < later { count_grows(turns, place, later - 1) }
 }
+
+proof fn has_had_its_turn(turns: [Turn], sizes: [Size], stratum: Int, at: Int, stop: Int) {
+  require are_in_own_order(turns, sizes), 0 <= stop <= turns.size
+  require 0 <= at < places_of(turns[..stop], stratum)
+  claim turns.any(turn => turn.stratum == stratum and turn.at == at)
+  decreases stop
+
+  if at < places_of(turns[..stop - 1], stratum) {
+    has_had_its_turn(turns, sizes, stratum, at, stop - 1)
+  }
+}

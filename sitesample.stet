@@ -291,10 +291,6 @@ pub fn inclusion_chances_keeping(candidates: [Candidate], size: Int, keep: [Int]
 
   var by_index = List.filled(candidates.size, 0.0)
   entries = frame.entries(candidates, size, keep)
-  prove every index in keep {
-    any entry in entries { entry.index == index and entry.length == chances.step }
-  }
-
   for at, entry in entries {
     invariant every done in entries[..at] {
       identical(by_index[done.index], chances.chance(done.length))

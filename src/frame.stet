@@ -95,19 +95,15 @@ pub fn entries(candidates: [Candidate], size: Int, keep: [Int] = []) -> List<Ent
   (kept, others) = kept_and_others(candidates, keep)
   prove every index in others { index < candidates.size }
   weights = others.map(index => candidates[index].weight)
-  prove 1 <= size - kept.size <= weights.size or (size - kept.size == 0 and weights.is_empty())
   certain = List<Length>.filled(kept.size, step)
   proof sum_bounds(certain, length => length, step, step)
-  prove certain.sum() == kept.size * step
   lengths = certain + chances.share_out(weights, size - kept.size)
   prove lengths.sum() == size * step
 
   // Where candidates coincide, this order affects which sample a seed gives.
   indexes = kept + others
-  prove every index in indexes { index < candidates.size }
   points =
     plane.rescaled(indexes.map(index => Point { x: candidates[index].x, y: candidates[index].y }))
-  prove points.size == indexes.size and lengths.size == indexes.size
   List.filled_by(indexes.size, at => Entry {
     index: indexes[at],
     point: points[at],
@@ -136,7 +132,6 @@ fn kept_and_others(candidates: [Candidate], keep: [Int]) -> (List<Size>, List<Si
   is_kept = keeping.flags(keep, candidates.size)
   var kept = List<Size>(), others = List<Size>()
   for index, candidate in candidates {
-    invariant kept.size == keeping.count_below(index, keep)
     invariant kept.all_distinct(each => each) and others.all_distinct(each => each)
     invariant every each in kept { each < index and keep.has(each) }
     invariant every each in others { each < index and not keep.has(each) }
@@ -167,7 +162,6 @@ pub fn check_draw(candidates: [Candidate], size: Int, reserves: Int, keep: [Int]
   flags = keeping.flags(keep, candidates.size)
   prove flags == range_list(0, candidates.size).map(index => keep.has(index))
   kept = flags.count(is_kept => is_kept)
-  prove kept == range_list(0, candidates.size).count(index => keep.has(index))
   if not keeping.has_room(kept, size, eligible) { fail KeepError.too_many_kept(kept) }
 }
 

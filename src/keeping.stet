@@ -44,12 +44,7 @@ pub fn flags(keep: [Int], count: Size) -> List<Bool> {
   claim result.size == count and every index, is_kept in result { is_kept == keep.has(index) }
 
   var is_kept = List.filled(count, false)
-  for at, index in keep {
-    invariant every each, flag in is_kept { flag == keep[..at].has(each) }
-
-    is_kept[index] = true
-  }
-
+  for index in keep { is_kept[index] = true }
   is_kept
 }
 

@@ -150,8 +150,6 @@ pub fn kept_members(
   is_kept = keeping.flags(keep, candidates.size)
   var by_stratum = List<List<Int>>()
   for at, group in groups {
-    invariant by_stratum.size == at
-    invariant every done, kept in by_stratum { has_all_kept(kept, groups[done], keep) }
     invariant every done in 0..at { leaves_room(candidates, plan[done], keep) }
 
     var kept = List<Int>()
@@ -162,10 +160,6 @@ pub fn kept_members(
       if is_kept[index] { kept.push(member) }
     }
 
-    prove kept.size
-      == members_below(candidates.size, candidates, plan[at].name).count(index => keep.has(index))
-    prove keeping.has_room(kept.size, plan[at].size, group.size)
-      == leaves_room(candidates, plan[at], keep)
     if not keeping.has_room(kept.size, plan[at].size, eligible: group.size) {
       fail :too_many_kept_in(plan[at].name, kept.size)
     }

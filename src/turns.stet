@@ -163,7 +163,5 @@ pub proof fn none_is_missed(turns: [Turn], sizes: [Size], stratum: Int, at: Int)
   require 0 <= stratum < sizes.size, 0 <= at < sizes[stratum]
   claim turns.any(turn => turn.stratum == stratum and turn.at == at)
 
-  prove places_of(turns, stratum) == sizes[stratum]
-
   has_had_its_turn(turns, sizes, stratum, at, turns.size)
 }

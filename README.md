@@ -1,5 +1,5 @@
 # sitesample
-A Stet package that chooses field sites at random, spread across a map without clumping, each with the chance that you prescribe. It gives you main sites in a visiting order, reserves for those that turn out to be inaccessible, and a score for how evenly the sites represent the candidates. A survey can be in strata, each with its own size and reserves, and each site gets a weight for the analysis.
+A Stet package that chooses field sites at random, spread across a map without clumping, each with the chance that you prescribe. It gives you main sites in a visiting order, reserves for those that turn out to be inaccessible, and a score for how evenly the sites represent the candidates. A survey can be in strata, each with its own size and reserves, and each site gets a weight for the analysis. A new draw can keep your long-term plots.
 
 It divides the map into nested quadrants, shuffles them at every level, and samples at even steps along the resulting line. This is a form of Stevens and Olsen's generalized random tessellation stratified (GRTS) design.
 
@@ -43,7 +43,7 @@ demo/main.stet plans a survey of a lake, and prints its map.
 
 **Chances** are in proportion to the weights, and add up to `size`. A site whose chance would pass 1 is always chosen, and the others share the rest. Reserves don't affect them.
 
-**To pick a survey up later,** draw again with the same candidates, size and seed, and repeat your replacements in order. If you've run out of reserves, ask for more: the main sites and the earlier reserves stay the same.
+**To pick a survey up later,** draw again with the same candidates, size, kept plots and seed, and repeat your replacements in order. If you've run out of reserves, ask for more: the main sites and the earlier reserves stay the same.
 
 **The score** gives each candidate's chance to its nearest site, and is the mean squared difference between what a site collects and 1. So 0 is perfect. On evenly scattered candidates, expect about 0.13, where a simple random sample gets about 0.3.
 
@@ -123,6 +123,43 @@ fn main() {
 
 **Speed.** A million candidates in 1,000 strata take 1 to 3 s in all to draw, weigh and score, including every stratum's score. The maps that slow a sample's score slow these scores too.
 
+## Keeping long-term plots
+To include some plots in every new sample, list their indexes in your whole list of candidates, in any order. A plot that's listed twice counts once.
+
+```stet
+import field/sitesample { Candidate }
+import random
+
+fn main() {
+  candidates = List.filled_by(20, at => Candidate { x: F64(at % 5), y: F64(at / 5) })
+  keep: List<Int> = [0, 12]  // Save these with the seed.
+
+  var rng = random.new(1)
+  sample = sitesample.draw_keeping(candidates, size: 5, reserves: 2, keep, () => rng.float())
+  for site in sample.sites {
+    Console.print("Visit plot {site.index}, whose chance was {site.chance.to_fixed(3)}")
+  }
+}
+```
+
+This visits 16, 0, 12, 1 and 9. Plots 0 and 12 have a chance of 1, and the other 18 share three sites, at 1/6 each.
+
+| In place of | Call |
+|-|-|
+| `draw` | `draw_keeping(candidates, size, reserves, keep, next_random)` |
+| `inclusion_chances` | `inclusion_chances_keeping(candidates, size, keep)` |
+| `draw_survey` | `draw_survey_keeping(candidates, plan, keep, next_random)` |
+| `survey_chances` | `survey_chances_keeping(candidates, plan, keep)` |
+
+**A kept plot is a main site with a chance of exactly 1.** It counts towards the size, or towards its own stratum's. The other candidates share the sites that are left in proportion to their weights, with no chance above 1. The draw then goes as usual, from the same random numbers, so a kept plot is visited, replaced, scored and weighted like any other site. Keeping plots in one stratum moves no other's sites or reserves, and keeping none gives the ordinary answers.
+
+**To pick a survey up later, you need the same kept plots,** including any that turned out to be inaccessible. A different list can move the other sites too.
+
+**Failures.** Any `DrawError` or `SurveyError` comes first, and then the first `KeepError` that applies. A refused draw uses no random numbers.
+1. `not_a_candidate(index)`, for the first index that you listed that's outside your list of candidates.
+2. `zero_weight(index)`, for the first that you listed whose weight is 0. Any positive weight will do, since a kept plot's affects no chance.
+3. `too_many_kept(count)`, unless the size is more than the number of kept plots. The other candidates need a site to share, or they'd have no chance and nothing would stand for them in the analysis. So the two may only be equal if you keep every candidate with weight. In a survey it's `too_many_kept_in(name, count)`, for the first such stratum in the plan.
+
 ## What's proved
 These hold for any random numbers, in every call that returns.
 
@@ -156,6 +193,11 @@ These stop short of the map. That the line follows it, with each candidate in it
 - The visiting order follows the rule above, and keeps each stratum's own order. Wherever you stop, each stratum has had its share, rounded up or down, even after replacements.
 - An inaccessible site is replaced by its own stratum's next unused reserve, in both orders, and joins the end of `inaccessible`. No other site or reserve moves. A replacement is refused just if that isn't a site to visit or its stratum has no reserves, and then changes nothing.
 
+**Kept plots**
+- In any sample or survey that you're given, every kept plot starts as a main site, with a chance of exactly 1.
+- `draw_keeping` and `draw_survey_keeping` are refused for just the reasons above, and then use no random numbers. Otherwise they give exactly the requested numbers of different sites and reserves, none with zero weight. A stratum's are all its own, and the visiting order follows the same rule. A replacement works as above.
+- `inclusion_chances_keeping` is refused for just the reasons above, and never panics. Otherwise each kept plot's chance is 1, and each other chance is from 0 to 1, and is 0 just if the weight is. `draw_keeping`'s sites and reserves report those chances.
+
 **Analysis weights**
 - A sample or a survey gives one for each current site, and none is below 1. Their values, and what they add up to, are only tested.
 
@@ -171,6 +213,9 @@ These stop short of the map. That the line follows it, with each candidate in it
 - What `survey_chances` gives, and when it's refused.
 - A survey's scores and the analysis weights, against their definitions, and that a stratum's weights add up to its number of candidates with weight.
 - That a survey of a million candidates stays quick, in one stratum, a thousand or a million (test/large_survey.stet).
+- That the candidates beside kept plots share the sites that are left by their weights, against the textbook method, and that the draw is the one that a huge weight for the kept plots would give. The scores and analysis weights that follow, and what `survey_chances_keeping` gives or refuses.
+- That keeping plots in one stratum moves no other's sites or reserves, and that keeping a million stays quick (test/large_keep.stet).
+- That keeping no plots gives the answers of earlier versions. The ordinary calls just pass an empty list, so the pinned seeds cover both.
 - Which error a refusal gives, and that it names the first bad candidate.
 - That valid input causes no panic or endless loop, including extreme coordinates and weights, and a million candidates.
 

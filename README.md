@@ -161,45 +161,39 @@ This visits 16, 0, 12, 1 and 9. Plots 0 and 12 have a chance of 1, and the other
 3. `too_many_kept(count)`, unless the size is more than the number of kept plots. The other candidates need a site to share, or they'd have no chance and nothing would stand for them in the analysis. So the two may only be equal if you keep every candidate with weight. In a survey it's `too_many_kept_in(name, count)`, for the first such stratum in the plan.
 
 ## What's proved
-These hold for any random numbers, in every call that returns.
+These hold for any random numbers, with or without kept plots. They're about calls that return: that valid input causes no panic or endless loop is only tested, except where it says otherwise. Where a call is refused, which error it gives is only tested too.
 
-**Sites**
-- A draw is refused for just the reasons above. Otherwise it has exactly the requested numbers of sites and reserves, all different candidates, even if their coordinates coincide.
-- No site or reserve has zero weight, and each has its candidate's coordinates.
-- No site or reserve has a coordinate below -1e15 or above 1e15, even after replacements.
+**Sites, in a sample or a survey**
+- A draw is refused for just the reasons above. Otherwise you get exactly the requested numbers of sites and reserves, all different candidates, even if their coordinates coincide.
+- No site or reserve has zero weight. Each has its candidate's coordinates, and those are from -1e15 to 1e15.
+- Every kept plot starts as a main site, with a chance of exactly 1. That keeping none gives the answers of earlier versions is only tested.
+- A refused `draw_keeping`, `draw_survey` or `draw_survey_keeping` uses no random numbers.
 
-**Chances**
-- `inclusion_chances` is refused for just the reasons above. Otherwise each chance is from 0 to 1, and is 0 just if the weight is.
-- Each site and reserve reports the chance that `inclusion_chances` gives its candidate, and a candidate with a chance of 1 is always a main site.
-- Each candidate with weight is on the line once, for a length that's its chance, and the lengths add up to exactly `size` steps.
-- The main sites are just those that the even steps land on, from one of 2^52 starts. In any order of the line, the share of those starts that choose a candidate is its chance.
+**Replacements, in a sample or a survey**
+- An inaccessible site is replaced by the next unused reserve, and never comes back. In a survey, that's its own stratum's next reserve. The other sites keep their places, and the other reserves their order.
+- A replacement is refused for just the reasons above, and then changes nothing.
+- After any series of replacements, you still have the requested number of different sites, each with its original chance and none with zero weight.
 
-These stop short of the weights and the random numbers. That the chances are in proportion to the weights, and that the start comes from a fresh random number, are only tested.
-
-**Spread**
-- Any stretch of the line gets as many main sites as its chances add up to, rounded up or down.
-- One division of a square puts two candidates in the same stretch just if they're in the same quadrant.
-- The step that lists the reserves takes them in the order that ever finer shifts of the even steps land on them, and skips no shift. Their order within one shift, and that `draw` keeps the list's order, are only tested.
-
-These stop short of the map. That the line follows it, with each candidate in its right quadrant at every level, is only tested. So it isn't proved that the sites don't clump.
-
-**Replacements**
-- An inaccessible site is replaced by the next unused reserve, and never comes back. The other sites keep their places, and the other reserves their order. A replacement is refused for just the reasons above, and then changes nothing.
-- After any series of replacements, there's still the requested number of different sites, each with its original chance and none with zero weight (proved.stet).
-
-**Surveys in strata**
-- `draw_survey` is refused for just the reasons above, and then uses no random numbers. Otherwise each stratum has exactly its requested numbers of sites and reserves.
-- After any series of replacements, each stratum still has its requested number of different sites. Its sites and reserves are all its own candidates, with their coordinates, and none has zero weight or a coordinate beyond ±1e15 (proved.stet).
+**Strata**
+- Each stratum has exactly its requested number of sites, and its sites and reserves are all its own candidates, even after replacements.
 - The visiting order follows the rule above, and keeps each stratum's own order. Wherever you stop, each stratum has had its share, rounded up or down, even after replacements.
-- An inaccessible site is replaced by its own stratum's next unused reserve, in both orders, and joins the end of `inaccessible`. No other site or reserve moves. A replacement is refused just if that isn't a site to visit or its stratum has no reserves, and then changes nothing.
 
-**Kept plots**
-- In any sample or survey that you're given, every kept plot starts as a main site, with a chance of exactly 1.
-- `draw_keeping` and `draw_survey_keeping` are refused for just the reasons above, and then use no random numbers. Otherwise they give exactly the requested numbers of different sites and reserves, none with zero weight. A stratum's are all its own, and the visiting order follows the same rule. A replacement works as above.
-- `inclusion_chances_keeping` is refused for just the reasons above, and never panics. Otherwise each kept plot's chance is 1, and each other chance is from 0 to 1, and is 0 just if the weight is. `draw_keeping`'s sites and reserves report those chances.
+**Chances, in an ordinary sample**
+- `inclusion_chances` and `inclusion_chances_keeping` are refused for just the reasons above, and the second never panics. Each chance is from 0 to 1, and is 0 just if the weight is. A kept plot's is 1, and they all add up to `size`.
+- Each site and reserve reports the chance that those calls give its candidate. A candidate with a chance of 1 is always a main site.
+- The chances are the real ones. A draw lays the candidates along a line, and takes the main sites at even steps from one of 2^52 starting points. The share of those points that choose a candidate is its chance. That the starting point comes from a fresh random number is only tested.
+
+It's only tested that the chances are in proportion to your weights. In a survey, the chances and the spread are only tested, apart from a kept plot's chance of 1.
+
+**Spread, in an ordinary sample**
+- Any stretch of that line gets as many main sites as its chances add up to, rounded up or down.
+
+It isn't proved that the sites don't clump, or that the reserves fill the gaps. Single steps of dividing the map and of ordering the reserves are proved, but it's only tested that the whole line follows the map, and that coverage stays even if you stop early or add reserves.
 
 **Analysis weights**
-- A sample or a survey gives one for each current site, and none is below 1. Their values, and what they add up to, are only tested.
+- A sample or a survey gives one for each current site, and none is below 1.
+
+Their values and what they add up to are only tested, and so are all the scores.
 
 ## What's only tested
 - That the chances follow the weights, against the textbook method, and that sites are drawn that often. That's counted over thousands of draws, and for chances down to 2^-52, by finding the random number at which the outcome changes.

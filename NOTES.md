@@ -16,11 +16,12 @@
 9. Sites that are equally near a candidate on a regular grid share it equally, whatever the grid's unit and origin, so long as its spacing is at least a ten-millionth of its largest coordinate.
 10. Each stratum always has exactly its requested number of different sites, all its own and none with zero weight, whatever I replace.
 11. Wherever I stop in a survey's visiting order, each stratum has had its share, rounded up or down.
-12. No analysis weight is below 1, and a stratum's add up to its number of candidates with weight, apart from rounding. An ordinary sample counts as one stratum.
+12. No analysis weight is below 1, and a stratum's add up to its number of candidates with weight, apart from rounding. A replacement changes no other stratum's. An ordinary sample counts as one stratum.
 13. Each stratum gets what an ordinary draw would give from the next random numbers, keeping its own kept plots, if the other strata's candidates had zero weight. So rules 1 to 5 hold within each stratum, and changing one's size, reserves or kept plots moves no other's sites or reserves. Rules 6 to 9 hold for the whole survey too.
 14. A refused draw uses no random numbers, and a refused replacement changes nothing. A stratum never borrows another's reserves.
 15. In any sample or survey that I'm given, every plot that I kept starts as a main site, whatever the random numbers.
-16. Keeping no plots gives exactly the answers of a plain draw, and programs that were written before plots could be kept work unchanged.
+16. Keeping no plots gives exactly the answers of a plain draw, and programs that were written before plots could be kept work unchanged. Only their analysis weights after a replacement differ.
+17. Where my estimated mean is right on average with nothing lost, losing plots at random leaves it about right, unless a lightly weighted area gets only a few sites.
 
 ## Other rules
 - Weights are relative, and chances are capped at 1. Weights that are already chances, and add up to the sample size, stay as they are.
@@ -32,9 +33,9 @@
 - A refusal names the first bad candidate in the list. If its coordinates and its weight are both bad, the error is `bad_coordinates`. The limit of 1e15 doesn't apply to a weight that's negative or isn't a number, so those give `bad_weight`.
 - Each quadrant is trimmed to the square around its own candidates, from their lowest x and y, before it's divided. Candidates that coincide are put in a random order.
 - The next reserve is the next in the list, wherever it is, and not the nearest to the site that it replaces.
-- A reserve's `chance` is the one that it had of being a main site. Chances aren't adjusted after a replacement, and the score goes on using the original ones.
+- A reserve's `chance` is the one that it had of being a main site. Reported chances aren't adjusted after a replacement, and the score goes on using them. Only the analysis weights use adjusted ones.
 - In the score, a site ties with a candidate's nearest if it's further by no more than one part in a million of the nearest distance, and the tied sites share the candidate equally. README.md has the details.
 - Reordering the candidates can change which sample a seed gives, but not the chances, apart from their rounding to 2^-52.
 - `survey_chances` accepts any number of reserves, even a negative one, since it ignores them.
-- Analysis weights use the chances as they're reported, in multiples of 2^-52. So a candidate with a tiny weight is still counted in full: with weights of 1, 1 and 1e-300 in a sample of two, one site's chance is 2^-52 short of 1, and that site stands for 2.
+- Analysis weights start from the chances as they're reported, in multiples of 2^-52. So a candidate with a tiny weight is still counted in full: with weights of 1, 1 and 1e-300 in a sample of two, one site's chance is 2^-52 short of 1, and that site stands for 2.
 - A draw that keeps plots gives the sample that one huge weight for all of them would. So where candidates coincide, keeping a plot that was certain anyway can change which sample a seed gives.

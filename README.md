@@ -114,7 +114,14 @@ fn main() {
 
 **The visiting order** gives each stratum its share, rounded up or down, wherever you stop. Its share of the first k places is k × its size / the total size. Place k goes to a stratum that has so far had less than that: the one with the least (places so far + 1) / size, and on a tie the earliest in the plan.
 
-**Analysis weights.** A site stands for itself, plus a part of its stratum's candidates that have weight and aren't current sites, including inaccessible ones. The stratum's current sites share those in proportion to 1 / chance − 1. So no weight is below 1, and a stratum's add up to its number of candidates with weight. A replacement changes no chances, but can change any weight in its stratum.
+**Analysis weights.** A site stands for itself, plus a part of its stratum's candidates that have weight and aren't current sites, including inaccessible ones. The stratum's current sites share those in proportion to 1 / chance − 1. So no weight is below 1, and a stratum's add up to its number of candidates with weight.
+
+**After replacements,** that rule uses an adjusted chance, since more candidates have been tried than you planned. For a stratum with n sites that has had k replacements, counting those of replacements:
+1. Double each of its candidates' chances, capped at 1, as often as it takes for their total to reach n + k.
+2. Take only part of the last doubling. Every candidate gets the same fraction of its rise, so that the total is exactly n + k. The result is its chance of having been tried.
+3. Multiply that by n / (n + k).
+
+So a replacement can change any weight in its stratum, and a certain site or a kept plot there then stands for more than 1. It changes no reported chance, and no other stratum's weights.
 
 **Failures.** `draw_survey` and `survey_chances` fail with the first `SurveyError` that applies. A refused draw uses no random numbers.
 1. `empty_plan`, or `repeated_stratum(name)` for the first name to come up a second time.
@@ -166,7 +173,7 @@ These hold for any random numbers, with or without kept plots. They're about cal
 **Sites, in a sample or a survey**
 - A draw is refused for just the reasons above. Otherwise you get exactly the requested numbers of sites and reserves, all different candidates, even if their coordinates coincide.
 - No site or reserve has zero weight. Each has its candidate's coordinates, and those are from -1e15 to 1e15.
-- Every kept plot starts as a main site, with a chance of exactly 1. That keeping none gives the answers of earlier versions is only tested.
+- Every kept plot starts as a main site, with a chance of exactly 1. That keeping none gives the draws of earlier versions is only tested.
 - A refused `draw_keeping`, `draw_survey` or `draw_survey_keeping` uses no random numbers.
 
 **Replacements, in a sample or a survey**
@@ -205,11 +212,12 @@ Their values and what they add up to are only tested, and so are all the scores.
 - That a score stays quick at any scale, beside any outlier, on grids, and with crowds of coinciding candidates (test/score_speed.stet).
 - That each stratum's sites, reserves and chances are those of an ordinary draw, and that changing one's size or reserves moves no other's.
 - What `survey_chances` gives, and when it's refused.
-- A survey's scores and the analysis weights, against their definitions, and that a stratum's weights add up to its number of candidates with weight.
+- A survey's scores and the analysis weights, against their definitions, and that a stratum's weights add up to its number of candidates with weight, and aren't changed by another's replacements.
+- That losing plots at random leaves an estimated mean about right, in samples and surveys where each part of the map can expect 10 new sites or more (tests/estimates.tests).
 - That a survey of a million candidates stays quick, in one stratum, a thousand or a million (test/large_survey.stet).
 - That the candidates beside kept plots share the sites that are left by their weights, against the textbook method, and that the draw is the one that a huge weight for the kept plots would give. The scores and analysis weights that follow, and what `survey_chances_keeping` gives or refuses.
 - That keeping plots in one stratum moves no other's sites or reserves, and that keeping a million stays quick (test/large_keep.stet).
-- That keeping no plots gives the answers of earlier versions. The ordinary calls just pass an empty list, so the pinned seeds cover both.
+- That keeping no plots gives the draws of earlier versions. The ordinary calls just pass an empty list, so the pinned seeds cover both.
 - Which error a refusal gives, and that it names the first bad candidate.
 - That valid input causes no panic or endless loop, including extreme coordinates and weights, and a million candidates.
 

@@ -213,11 +213,12 @@ pub fn Sample.replace(edit self, index: Int) -> Site fails ReplaceError {
 pub fn Sample.score(self) -> F64 { balance.score(@line, Set.of(@sites.map(site => site.index))) }
 
 // Returns how many candidates each current site stands for, in visiting order. None is below 1, and
-// they add up to the number of candidates with weight, including those that were inaccessible.
+// they add up to the number of candidates with weight, including those that were inaccessible. They
+// allow for the replacements so far, so ask for them after the last one.
 pub fn Sample.analysis_weights(self) -> List<F64> {
   claim result.size == @sites.size and every weight in result { weight >= 1.0 }
 
-  analysis.weights(@sites.map(site => site.chance), @line.size)
+  analysis.weights(@sites.map(site => site.chance), @line, @inaccessible.size)
 }
 
 // The site is one of the candidates, and that one's weight isn't zero.

@@ -30,6 +30,8 @@ pub type Stratum {
 
   // Its candidates that have weight, by their indexes in the whole list.
   line: List<Entry>,
+  // How many of its reserves have been used.
+  replacements: Size = 0,
 }
   claim (@sites + @reserves).all_distinct(site => site.index)
   claim every site in @sites + @reserves {
@@ -289,6 +291,7 @@ fn Stratum.use_reserve(edit self, at: Size) -> SurveySite fails ReplaceError {
 
   reserve = @reserves.remove(0)
   @sites[at] = reserve
+  @replacements += 1
   reserve
 }
 
@@ -302,12 +305,13 @@ pub fn Survey.score(self) -> F64 {
 pub fn Stratum.score(self) -> F64 { balance.score(@line, Set.of(@sites.map(site => site.index))) }
 
 // Returns how many candidates each current site stands for, in visiting order. None is below 1, and
-// a stratum's add up to its number of candidates with weight, including inaccessible ones.
+// a stratum's add up to its number of candidates with weight, including inaccessible ones. Each
+// stratum's allow for its own replacements so far, so ask for them after the last one.
 pub fn Survey.analysis_weights(self) -> List<F64> {
   claim result.size == @sites.size and every weight in result { weight >= 1.0 }
 
   by_stratum = @strata.map(stratum => {
-    analysis.weights(stratum.sites.map(site => site.chance), stratum.line.size)
+    analysis.weights(stratum.sites.map(site => site.chance), stratum.line, stratum.replacements)
   })
 
   @order.map(turn => by_stratum[turn.stratum][turn.at])

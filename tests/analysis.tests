@@ -1,17 +1,7 @@
-import ./maps { Crowded, are_near, crowded, grid, indexes, row, seeded }
+import sitesample { inclusion_chances }
+import ./maps { Crowded, are_near, crowded, defined_weights, grid, indexes, row, seeded }
 import ./parks {
   field_with_lost_plot, lake_and_pond, only, park_survey, plan_of, random_park, surveyed,
-}
-
-// One stratum's analysis weights, in the ticket's words.
-fn plain_weights(chances: [F64], with_weight: Int) -> List<F64> {
-  others = F64(with_weight - chances.size)
-  total = chances.sum(chance => 1.0 / chance - 1.0)
-  chances.map(chance => if others == 0.0 {
-    1.0
-  } else {
-    1.0 + others * (1.0 / chance - 1.0) / total
-  })
 }
 
 test "sites with equal chances stand for equal numbers of candidates" {
@@ -23,11 +13,37 @@ test "each site stands for itself if every candidate with weight is a site" {
 }
 
 test "a certain site stands for itself, and is shared out once it's inaccessible" {
-  var sample = seeded(row([20.0, 4.0, 3.0, 2.0, 1.0]), 3, 1, 1)
+  var sample = seeded(row([20.0, 4.0, 3.0, 2.0, 1.0]), 3, 1, 2)
   expect indexes(sample.sites) == [3, 1, 0]
   expect are_near(sample.analysis_weights(), [19.0 / 7.0, 9.0 / 7.0, 1.0])
   expect sample.replace(0).index == 4
-  expect are_near(sample.analysis_weights(), [35.0 / 23.0, 25.0 / 23.0, 55.0 / 23.0])
+  expect are_near(sample.analysis_weights(), [1745.0 / 1223.0, 1465.0 / 1223.0, 2905.0 / 1223.0])
+  expect are_near(sample.sites.map(site => site.chance), [0.4, 0.8, 0.2])
+
+  // Every candidate has now been tried.
+  expect sample.replace(4).index == 2
+  expect are_near(sample.analysis_weights(), List.filled(3, 5.0 / 3.0))
+}
+
+test "the chances are doubled as often as the replacements need" {
+  var sample = seeded(row([4.0, 4.0, 2.0, 2.0, 2.0, 2.0, 1.0, 1.0, 1.0, 1.0]), 2, 1, 6)
+  expect indexes(sample.sites) == [5, 0]
+  expect are_near(sample.analysis_weights(), [75.0 / 11.0, 35.0 / 11.0])
+  expect sample.replace(5).index == 4
+  expect are_near(sample.analysis_weights(), [75.0 / 11.0, 35.0 / 11.0])
+  for index in [4, 1, 3, 2, 7] { _ = sample.replace(index) }
+  expect indexes(sample.sites) == [6, 0]
+  expect are_near(sample.analysis_weights(), [81.0 / 13.0, 49.0 / 13.0])
+}
+
+// The four light candidates' chances of having been tried come to 1/2, then 3/4, and then 1.
+test "the smallest chance is doubled all the way to 1" {
+  var sample = seeded(row([1.0, 1.0] + List.filled(4, 1e-300)), 2, 1, 4)
+  _ = sample.replace(sample.sites[0].index)
+  for light in [4.0, 79.0 / 23.0, 3.0] {
+    _ = sample.replace(sample.sites[0].index)
+    expect are_near(sample.analysis_weights(), [light, 6.0 - light])
+  }
 }
 
 test "a sample's analysis weights follow their definition, through every replacement" (
@@ -39,8 +55,9 @@ test "a sample's analysis weights follow their definition, through every replace
   eligible = candidates.count(candidate => candidate.weight > 0.0)
   count = 1 + Int(size) % eligible
   var sample = seeded(candidates, count, seed, eligible - count)
+  chances = inclusion_chances(candidates, count)
   loop {
-    expected = plain_weights(sample.sites.map(site => site.chance), eligible)
+    expected = defined_weights(chances, indexes(sample.sites), sample.inaccessible.size)
     expect are_near(sample.analysis_weights(), expected)
     if sample.reserves.is_empty() { break }
     _ = sample.replace(sample.sites[sample.reserves.size % count].index)
@@ -69,7 +86,8 @@ test "a replacement changes the analysis weights of its own stratum" {
   var survey = surveyed(lake_and_pond(), plan_of([("lake", 3, 1), ("pond", 2, 0)]), 1)
   expect are_near(survey.analysis_weights(), [19.0 / 7.0, 1.0, 9.0 / 7.0, 1.0, 1.0])
   expect survey.replace(0).index == 4
-  expect are_near(survey.analysis_weights(), [35.0 / 23.0, 1.0, 25.0 / 23.0, 55.0 / 23.0, 1.0])
+  expected = [1745.0 / 1223.0, 1.0, 1465.0 / 1223.0, 2905.0 / 1223.0, 1.0]
+  expect are_near(survey.analysis_weights(), expected)
 }
 
 test "no site stands for a candidate that has no weight" {
@@ -84,19 +102,25 @@ test "a survey's analysis weights follow their definition, through every replace
   var survey = surveyed(candidates, plan, seed)
   loop {
     for wanted in plan {
-      var weights = List<F64>(), chances = List<F64>()
+      var weights = List<F64>(), chosen = List<Size>()
       for place, weight in survey.analysis_weights() {
         if survey.sites[place].stratum != wanted.name { continue }
         weights.push(weight)
-        chances.push(survey.sites[place].chance)
+        chosen.push(survey.sites[place].index)
       }
 
       with_weight = only(wanted.name, candidates).count(each => each.weight > 0.0)
-      expect are_near(weights, plain_weights(chances, with_weight))
+      chances = inclusion_chances(only(wanted.name, candidates), wanted.size)
+      replacements = survey.inaccessible.count(site => site.stratum == wanted.name)
+      expect are_near(weights, defined_weights(chances, chosen, replacements))
       expect weights.all(weight => weight >= 1.0) and weights.sum().is_near(F64(with_weight), 1e-12)
     }
 
     stratum = survey.strata.first_where(each => each.reserves.size > 0) else break
+    before = survey.analysis_weights()
     _ = survey.replace(stratum.sites[stratum.reserves.size % stratum.sites.size].index)
+    for place, weight in survey.analysis_weights() {
+      expect survey.sites[place].stratum == stratum.name or weight == before[place]
+    }
   }
 }

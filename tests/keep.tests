@@ -1,6 +1,8 @@
 import random
 import sitesample { Candidate, Sample, draw, draw_keeping, inclusion_chances_keeping }
-import ./maps { Crowded, are_near, crowded, defined_score, field, indexes, random_keep, row }
+import ./maps {
+  Crowded, are_near, crowded, defined_score, defined_weights, field, indexes, random_keep, row,
+}
 
 fn keeping(candidates: [Candidate], size: Int, reserves: Int, keep: [Int], seed: Int) -> Sample {
   var rng = random.new(seed)
@@ -25,7 +27,8 @@ test "an inaccessible kept plot is replaced like any other site" {
   var sample = keeping(field(), 5, 2, [0, 12], seed: 1)
   expect sample.replace(12).index == 19
   expect indexes(sample.sites) == [16, 0, 19, 1, 9] and indexes(sample.inaccessible) == [12]
-  expect are_near(sample.analysis_weights(), [4.75, 1.0, 4.75, 4.75, 4.75])
+  (kept, other) = (104.0 / 89.0, 419.0 / 89.0)
+  expect are_near(sample.analysis_weights(), [other, kept, other, other, other])
   expect sample.score().is_near(2.0 / 9.0, 1e-9)
 }
 
@@ -78,6 +81,8 @@ test "the score and the analysis weights use the new chances, through every repl
   loop {
     expect sample.score().is_near(defined_score(candidates, chances, indexes(sample.sites)), 1e-12)
     expect sample.analysis_weights().sum().is_near(F64(eligible), 1e-12)
+    expected = defined_weights(chances, indexes(sample.sites), sample.inaccessible.size)
+    expect are_near(sample.analysis_weights(), expected)
     if sample.reserves.is_empty() { break }
     _ = sample.replace(sample.sites[sample.reserves.size % size].index)
   }

@@ -74,3 +74,24 @@ pub fn defined_score(candidates: [Candidate], chances: [F64], chosen: [Size]) ->
 
   collected.sum(total => (total - 1.0).powi(2)) / F64(chosen.size)
 }
+
+// One stratum's analysis weights by their definition, from all its candidates' reported chances.
+pub fn defined_weights(chances: [F64], chosen: [Size], replacements: Int) -> List<F64> {
+  (size, wanted) = (F64(chosen.size), F64(chosen.size + replacements))
+  var tried = copy chances
+  while replacements > 0 {
+    doubled = tried.map(chance => min(2.0 * chance, 1.0))
+    if doubled.sum() < wanted {
+      tried = doubled
+      continue
+    }
+
+    part = (wanted - tried.sum()) / (doubled.sum() - tried.sum())
+    for index, chance in doubled { tried[index] += part * (chance - tried[index]) }
+    break
+  }
+
+  others = F64(chances.count(chance => chance > 0.0)) - size
+  shares = chosen.map(index => 1.0 / (tried[index] * size / wanted) - 1.0)
+  shares.map(share => if others == 0.0 { 1.0 } else { 1.0 + others * share / shares.sum() })
+}

@@ -44,6 +44,18 @@ test "an inaccessible kept plot is replaced by its own stratum's reserve" {
   expect are_near(survey.analysis_weights(), [6.0, 6.0, 2.5, 6.0, 1.0, 2.5])
 }
 
+test "a stratum's analysis weights count only its own replacements, and not a refused one" {
+  var survey = keeping(park(), park_plan(), [23, 5], seed: 1)
+  (kept, other) = (143.0 / 113.0, 668.0 / 113.0)
+  expect survey.replace(11).index == 9
+  expect are_near(survey.analysis_weights(), [other, other, 1.0, other, kept, 4.0])
+  expect survey.replace(10).index == 20
+  weights = survey.analysis_weights()
+  expect are_near(weights, [other, other, 8.0 / 5.0, other, kept, 17.0 / 5.0])
+  expect survey.replace(5) fails :no_reserves_left
+  expect survey.analysis_weights() == weights
+}
+
 test "each stratum gets an ordinary draw that keeps its own plots" (seed: Int) {
   (candidates, plan) = random_park(seed)
   by_stratum = plan.map(wanted => random_keep(only(wanted.name, candidates), wanted.size, seed))

@@ -128,7 +128,7 @@ So a replacement can change any weight in its stratum, and a certain site or a k
 2. For the first bad candidate in your list, `bad_candidate(reason)`, where the reason is a `DrawError` with its index. If its only fault is to have weight and a stratum that isn't in the plan, it's `unknown_stratum(index)`.
 3. `bad_stratum(name, reason)`, for the first stratum whose size or reserves `draw` would refuse.
 
-**Speed.** A million candidates in 1,000 strata take 1 to 3 s in all to draw, weigh and score, including every stratum's score. The maps that slow a sample's score slow these scores too.
+**Speed.** A million candidates in 1,000 strata take 1 to 3 s in all to draw, weigh and score, including every stratum's score. Weighing them after replacements takes under a second, in one stratum or a thousand, whatever their weights. The maps that slow a sample's score slow these scores too.
 
 ## Keeping long-term plots
 To include some plots in every new sample, list their indexes in your whole list of candidates, in any order. A plot that's listed twice counts once.
@@ -214,7 +214,7 @@ Their values and what they add up to are only tested, and so are all the scores.
 - What `survey_chances` gives, and when it's refused.
 - A survey's scores and the analysis weights, against their definitions, and that a stratum's weights add up to its number of candidates with weight, and aren't changed by another's replacements.
 - That losing plots at random leaves an estimated mean about right, in samples and surveys where each part of the map can expect 10 new sites or more (tests/estimates.tests).
-- That a survey of a million candidates stays quick, in one stratum, a thousand or a million (test/large_survey.stet).
+- That a survey of a million candidates stays quick, in one stratum, a thousand or a million (test/large_survey.stet), and so does weighing it after replacements (test/large_weights.stet).
 - That the candidates beside kept plots share the sites that are left by their weights, against the textbook method, and that the draw is the one that a huge weight for the kept plots would give. The scores and analysis weights that follow, and what `survey_chances_keeping` gives or refuses.
 - That keeping plots in one stratum moves no other's sites or reserves, and that keeping a million stays quick (test/large_keep.stet).
 - That keeping no plots gives the draws of earlier versions. The ordinary calls just pass an empty list, so the pinned seeds cover both.

@@ -8,14 +8,14 @@
 1. I get exactly the number of sites that I asked for, and no site twice, even when coordinates coincide.
 2. I'm never sent to a site with zero weight.
 3. A kept plot has a chance of exactly 1. Each other site has the chance that its weight prescribes, out of the sites that are left, however many reserves I ask for.
-4. The sites don't clump: each quadrant gets its share, and coverage stays even if I stop early or add reserves in order.
+4. The sites don't clump: each quadrant gets its share, and coverage stays even if I stop early among the original sites, or add reserves in order to the whole sample. An early stop that includes replacements can clump.
 5. An inaccessible site is replaced by the next unused reserve, and the rest of my sample stays put.
 6. The score tells me truly how evenly my current sites represent the candidates.
 7. The same candidates, kept plots and random numbers give me the same sample, in whatever order I list the kept plots. Every draw that's accepted gives the same sites, reserves and chances as it did in earlier versions.
 8. I'm never given a site or a reserve with a coordinate below -1e15 or above 1e15.
 9. Sites that are equally near a candidate on a regular grid share it equally, whatever the grid's unit and origin, so long as its spacing is at least a ten-millionth of its largest coordinate.
 10. Each stratum always has exactly its requested number of different sites, all its own and none with zero weight, whatever I replace.
-11. Wherever I stop in a survey's visiting order, each stratum has had its share, rounded up or down.
+11. Wherever I stop in a survey's visiting order, each stratum has had its share, rounded up or down, counting any places that I skipped.
 12. No analysis weight is below 1, and a stratum's add up to its number of candidates with weight, apart from rounding. A replacement changes no other stratum's. An ordinary sample counts as one stratum.
 13. Each stratum gets what an ordinary draw would give from the next random numbers, keeping its own kept plots, if the other strata's candidates had zero weight. So rules 1 to 5 hold within each stratum, and changing one's size, reserves or kept plots moves no other's sites or reserves. Rules 6 to 9 hold for the whole survey too.
 14. A refused draw uses no random numbers, and a refused replacement changes nothing. A stratum never borrows another's reserves.

@@ -33,8 +33,8 @@ demo/main.stet plans a survey of a lake, and prints its map.
 |-|-|
 | `Candidate { x, y, weight }` | A place that could be sampled. The weight is relative, and is 1 if you leave it out. Use flat coordinates in one unit, so project latitudes and longitudes first. |
 | `draw(candidates, size, reserves, next_random)` | Draws a `Sample`. `next_random` returns uniform random numbers, at least 0 and less than 1. |
-| `sample.sites` | The sites to visit, in order. If you stop early, those that you've visited are still well spread. |
-| `sample.reserves` | The unused reserves, in order. They fill the gaps between the main sites. |
+| `sample.sites` | The sites to visit, in order. If you stop early, those that you've visited are still well spread, unless they include replacements (see below). |
+| `sample.reserves` | The unused reserves, in order. They fill the gaps in the whole sample, and the first ones lie near the first sites. |
 | `Site { index, x, y, chance }` | A chosen candidate, with its position in your list and the chance that it had of being a main site. |
 | `sample.replace(index)` | Puts the next unused reserve in the place of that candidate, and returns it. The old site moves to `sample.inaccessible`. |
 | `sample.score()` | How evenly the current sites represent the candidates. Lower is better. |
@@ -42,6 +42,8 @@ demo/main.stet plans a survey of a lake, and prints its map.
 | `inclusion_chances(candidates, size)` | Each candidate's chance of being a main site, without drawing. |
 
 **Chances** are in proportion to the weights, and add up to `size`. A site whose chance would pass 1 is always chosen, and the others share the rest. Reserves don't affect them.
+
+**If you may stop early, leave the replacements until last.** A replacement takes the lost site's place in the list, but the first reserves lie near the first sites, so it tends to send you back to ground that you've covered. Skip it until you've tried all the original sites. Take a 100 by 100 grid with a size of 400, lose a random quarter, and stop after 10 sites. With replacements visited in their places, the closest two average about 4.7 apart, against 12.5 with none lost and 7.5 in a simple random sample. Leaving them until last gives 12.3.
 
 **To pick a survey up later,** draw again with the same candidates, size, kept plots and seed, and repeat your replacements in order. If you've run out of reserves, ask for more: the main sites and the earlier reserves stay the same.
 
@@ -112,7 +114,7 @@ fn main() {
 
 **Strata are drawn in the plan's order.** Each gets what `draw` would give from the next random numbers, if all other strata's candidates had zero weight. So changing one stratum's size or reserves moves no other's sites. Reordering the plan can, and so can changing an earlier stratum's candidates. Sites in different strata aren't kept apart.
 
-**The visiting order** gives each stratum its share, rounded up or down, wherever you stop. Its share of the first k places is k × its size / the total size. Place k goes to a stratum that has so far had less than that: the one with the least (places so far + 1) / size, and on a tie the earliest in the plan.
+**The visiting order** gives each stratum its share, rounded up or down, wherever you stop. Its share of the first k places is k × its size / the total size. Place k goes to a stratum that has so far had less than that: the one with the least (places so far + 1) / size, and on a tie the earliest in the plan. If you may stop early, leave the replacements until last here too. The shares then count the sites that you've tried, including those that you couldn't reach.
 
 **Analysis weights.** A site stands for itself, plus a part of its stratum's candidates that have weight and aren't current sites, including inaccessible ones. The stratum's current sites share those in proportion to 1 / chance − 1. So no weight is below 1, and a stratum's add up to its number of candidates with weight.
 
@@ -195,7 +197,7 @@ It's only tested that the chances are in proportion to your weights. In a survey
 **Spread, in an ordinary sample**
 - Any stretch of that line gets as many main sites as its chances add up to, rounded up or down.
 
-It isn't proved that the sites don't clump, or that the reserves fill the gaps. Single steps of dividing the map and of ordering the reserves are proved, but it's only tested that the whole line follows the map, and that coverage stays even if you stop early or add reserves.
+It isn't proved that the sites don't clump, or that the reserves fill the gaps. Single steps of dividing the map and of ordering the reserves are proved, but it's only tested that the whole line follows the map, and that coverage stays even if you stop early among the original sites, or add reserves to the whole sample.
 
 **Analysis weights**
 - A sample or a survey gives one for each current site, and none is below 1.
@@ -205,7 +207,7 @@ Their values and what they add up to are only tested, and so are all the scores.
 ## What's only tested
 - That the chances follow the weights, against the textbook method, and that sites are drawn that often. That's counted over thousands of draws, and for chances down to 2^-52, by finding the random number at which the outcome changes.
 - That each quadrant, at every level, is one stretch of the line and gets its share. That's checked on grids, and against a plain version on scattered, clustered, coinciding and thin maps.
-- That coverage stays even if you stop early or add reserves.
+- That coverage stays even if you stop early among the original sites, even with a random quarter lost (tests/limits.tests), or add reserves to the whole sample.
 - The score, against its definition, including on projected coordinates of either sign, on transects and beside distant outliers.
 - Which sites tie: on grids of any unit, origin and angle against the same grid in whole numbers, and on maps whose distances fall on both sides of the limit.
 - That a seed gives the same sample again, and that more reserves leave the earlier sites alone. tests/seeds.tests pins what 1,610 surveys give, so that a later version can't move a crew's sites unnoticed.

@@ -31,10 +31,11 @@ pub type Fraction = luck.Fraction
 pub data Site { index: Size, x: F64, y: F64, chance: F64 }
 
 pub type Sample {
-  // The sites to visit, in order. The first few, however many, are themselves well spread.
+  // The sites to visit, in order. The first few, however many, are themselves well spread,
+  // unless they include replacements. So a crew that may stop early should leave those until last.
   pub readonly sites: List<Site>,
-  // The unused reserves, in the order to use them. The first ones go in the gaps between the main
-  // sites.
+  // The unused reserves, in the order to use them. They go in the gaps between the main sites, and
+  // the first ones lie near the first sites.
   pub readonly reserves: List<Site>,
   // The sites that have been replaced, earliest first.
   pub readonly inaccessible: List<Site> = [],

@@ -8,9 +8,9 @@
 1. I get exactly the number of sites that I asked for, and no site twice, even when coordinates coincide.
 2. I'm never sent to a site with zero weight.
 3. A kept plot has a chance of exactly 1. Each other site has the chance that its weight prescribes, out of the sites that are left, however many reserves I ask for.
-4. The sites don't clump: each quadrant gets its share, and coverage stays even if I stop early among the original sites, or add reserves in order to the whole sample. An early stop that includes replacements can clump.
+4. The sites are spread: each quadrant gets the share that its chances add up to, rounded up or down, and coverage stays even if I stop early among the original sites, or add reserves in order to the whole sample. An early stop that includes replacements can clump. So can kept plots, and new sites aren't kept away from them.
 5. An inaccessible site is replaced by the next unused reserve, and the rest of my sample stays put.
-6. The score tells me truly how evenly my current sites represent the candidates.
+6. The score tells me truly how evenly my current sites share the candidates' chances. It can only be compared between samples with the same candidates and chances.
 7. The same candidates, kept plots and random numbers give me the same sample, in whatever order I list the kept plots. Every draw that's accepted gives the same sites, reserves and chances as it did in earlier versions.
 8. I'm never given a site or a reserve with a coordinate below -1e15 or above 1e15.
 9. Sites that are equally near a candidate on a regular grid share it equally, whatever the grid's unit and origin, so long as its spacing is at least a ten-millionth of its largest coordinate.

@@ -37,7 +37,7 @@ demo/main.stet plans a survey of a lake, and prints its map.
 | `sample.reserves` | The unused reserves, in order. They fill the gaps in the whole sample, and the first ones lie near the first sites. |
 | `Site { index, x, y, chance }` | A chosen candidate, with its position in your list and the chance that it had of being a main site. |
 | `sample.replace(index)` | Puts the next unused reserve in the place of that candidate, and returns it. The old site moves to `sample.inaccessible`. |
-| `sample.score()` | How evenly the current sites represent the candidates. Lower is better. |
+| `sample.score()` | How evenly the current sites represent the candidates. Lower is better, between samples with the same candidates and chances. |
 | `sample.analysis_weights()` | How many candidates each current site stands for, in order. The sample counts as one stratum (see below). |
 | `inclusion_chances(candidates, size)` | Each candidate's chance of being a main site, without drawing. |
 
@@ -47,7 +47,9 @@ demo/main.stet plans a survey of a lake, and prints its map.
 
 **To pick a survey up later,** draw again with the same candidates, size, kept plots and seed, and repeat your replacements in order. If you've run out of reserves, ask for more: the main sites and the earlier reserves stay the same.
 
-**The score** gives each candidate's chance to its nearest site, and is the mean squared difference between what a site collects and 1. So 0 is perfect. On evenly scattered candidates, expect about 0.13, where a simple random sample gets about 0.3.
+**The score** gives each candidate's chance to its nearest site, and is the mean squared difference between what a site collects and 1. So 0 is the best. On evenly scattered candidates with equal weights and no kept plots, expect about 0.13 from a fresh draw, where a simple random sample gets about 0.3.
+
+**Scores can only be compared between samples with the same candidates and chances.** A kept plot collects its own chance of 1 wherever it is, so clumped kept plots flatter the score. On a 20 by 20 grid with a size of 21 and seed 1, keeping the 20 plots along the southern edge scores 0.006, while the well-spread draw that keeps none scores 0.072.
 
 **Ties.** A site ties with a candidate's nearest site if it's further by no more than one part in a million of that nearest distance, and the tied sites share the candidate equally. Each site is measured against the nearest alone, so ties don't chain. A candidate at a site's own spot is shared only among the sites at exactly that spot. Rounding may decide a distance that falls right on the limit. So a regular grid can have any unit and origin, so long as its spacing is at least a ten-millionth of its largest coordinate.
 
@@ -161,6 +163,8 @@ This visits 16, 0, 12, 1 and 9. Plots 0 and 12 have a chance of 1, and the other
 | `survey_chances` | `survey_chances_keeping(candidates, plan, keep)` |
 
 **A kept plot is a main site with a chance of exactly 1.** It counts towards the size, or towards its own stratum's. The other candidates share the sites that are left in proportion to their weights, with no chance above 1. The draw then goes as usual, from the same random numbers, so a kept plot is visited, replaced, scored and weighted like any other site. Keeping plots in one stratum moves no other's sites or reserves, and keeping none gives the ordinary answers.
+
+**New sites aren't kept away from kept plots,** and may fall right beside them. On a 20 by 20 grid with equal weights, keeping an earlier 10 sites in a draw of 20 scores 0.28 on average, against 0.10 with none kept. So don't expect the usual 0.13.
 
 **To pick a survey up later, you need the same kept plots,** including any that turned out to be inaccessible. A different list can move the other sites too.
 

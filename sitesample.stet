@@ -209,8 +209,9 @@ pub fn Sample.replace(edit self, index: Int) -> Site fails ReplaceError {
   reserve
 }
 
-// Scores how evenly the current sites represent the candidates. 0 is perfect, and lower is better.
-// Each call goes through all the candidates.
+// Scores how evenly the current sites represent the candidates. Lower is better, down to 0, but
+// only between samples with the same candidates and chances. Each call goes through all the
+// candidates.
 pub fn Sample.score(self) -> F64 { balance.score(@line, Set.of(@sites.map(site => site.index))) }
 
 // Returns how many candidates each current site stands for, in visiting order. None is below 1, and

@@ -1,7 +1,7 @@
 // Checks README.md's figures for where the spread or the score falls short, and its advice.
 import random
-import sitesample { Site, draw }
-import ./maps { grid }
+import sitesample { Site, draw, draw_keeping }
+import ./maps { grid, seeded }
 
 fn closest_gap(sites: [Site]) -> F64 {
   var gap = F64.infinity()
@@ -35,4 +35,26 @@ test "an early stop is well spread only if the replacements are left until last"
   expect (none_lost / 500.0).is_near(12.5, 0.5)
   expect (left_until_last / 500.0).is_near(12.3, 0.5)
   expect (in_place / 500.0).is_near(4.7, 0.5)
+}
+
+fn score_keeping(keep: [Int], size: Int, seed: Int) -> F64 {
+  var rng = random.new(seed)
+  draw_keeping(grid(20), size, 0, keep, () => rng.float()).score()
+}
+
+test "kept plots along one edge score better than a well-spread sample" {
+  expect score_keeping(List.filled_by(20, at => at), size: 21, seed: 1).is_near(0.006, 0.0005)
+  expect score_keeping([], size: 21, seed: 1).is_near(0.072, 0.0005)
+}
+
+test "new sites aren't kept away from kept plots" {
+  var some_kept = 0.0, none_kept = 0.0
+  for seed in 0..500 {
+    earlier = seeded(grid(20), 10, 500 + seed).sites.map(site => Int(site.index))
+    some_kept += score_keeping(earlier, size: 20, seed)
+    none_kept += score_keeping([], size: 20, seed)
+  }
+
+  expect (some_kept / 500.0).is_near(0.28, 0.01)
+  expect (none_kept / 500.0).is_near(0.10, 0.01)
 }

@@ -1,8 +1,7 @@
 # Notes
 
 ## Open questions about the spec
-- Should I be able to keep a plot with zero weight? It has to be a main site (rule 15), and can't be one (rule 2). For now that's refused.
-- Should kept plots be able to take every site of a sample or a stratum, while other candidates in it have weight? Those would have no chance, and no site would stand for them in the analysis, which breaks rule 12. For now that's refused, even for just the chances. To visit only the kept plots, give the others zero weight.
+- Is rule 17's exception acceptable? The owner asked for that rule without one, but it can't hold with the prescribed weights and today's reserves. On a 20 by 20 grid with an eastern weight of 30 and a size of 31, the estimated mean of x averages 9.5 with nothing lost, and 10.1 with a random quarter replaced. The west gets one site, and ends with none in 18% of draws. For now the weights are as prescribed, and README.md advises a stratum for such an area.
 
 ## Rules that must always hold
 1. I get exactly the number of sites that I asked for, and no site twice, even when coordinates coincide.
@@ -19,7 +18,7 @@
 12. No analysis weight is below 1, and a stratum's add up to its number of candidates with weight, apart from rounding. A replacement changes no other stratum's. An ordinary sample counts as one stratum.
 13. Each stratum gets what an ordinary draw would give from the next random numbers, keeping its own kept plots, if the other strata's candidates had zero weight. So rules 1 to 5 hold within each stratum, and changing one's size, reserves or kept plots moves no other's sites or reserves. Rules 6 to 9 hold for the whole survey too.
 14. A refused draw uses no random numbers, and a refused replacement changes nothing. A stratum never borrows another's reserves.
-15. In any sample or survey that I'm given, every plot that I kept starts as a main site, whatever the random numbers.
+15. In any sample or survey that I'm given, every plot that I kept starts as a main site, whatever the random numbers. A kept plot with zero weight is refused, and so are kept plots that leave no site for the other candidates with weight.
 16. Keeping no plots gives exactly the answers of a plain draw, and programs that were written before plots could be kept work unchanged. Only their analysis weights after a replacement differ.
 17. Where my estimated mean is right on average with nothing lost, losing plots at random leaves it about right, unless a lightly weighted area gets only a few sites.
 

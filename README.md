@@ -41,7 +41,7 @@ demo/main.stet plans a survey of a lake, and prints its map.
 | `sample.analysis_weights()` | How many candidates each current site stands for, in order. The sample counts as one stratum (see below). |
 | `inclusion_chances(candidates, size)` | Each candidate's chance of being a main site, without drawing. |
 
-**Chances** are in proportion to the weights, and add up to `size`. A site whose chance would pass 1 is always chosen, and the others share the rest. Reserves don't affect them.
+**Chances** are in proportion to the weights, and add up to `size`. A site whose chance would pass 1 is always chosen, and the others share the rest. Reserves don't affect them. Very unequal weights can bias an estimated mean (see Surveys in strata).
 
 **If you may stop early, leave the replacements until last.** A replacement takes the lost site's place in the list, but the first reserves lie near the first sites, so it tends to send you back to ground that you've covered. Skip it until you've tried all the original sites. Take a 100 by 100 grid with a size of 400, lose a random quarter, and stop after 10 sites. With replacements visited in their places, the closest two average about 4.7 apart, against 12.5 with none lost and 7.5 in a simple random sample. Leaving them until last gives 12.3.
 
@@ -99,6 +99,8 @@ fn main() {
 ```
 
 **This estimate takes inaccessible places to be like the rest of their stratum.** The sites that you reached stand for them too. If flooded plots have more frogs than dry ones, the mean is too low, and more reserves won't mend that. It says nothing about candidates with zero weight.
+
+**Very unequal weights bias the mean of a small sample or stratum, even with nothing lost.** A lightly weighted area may get no site, and then sites elsewhere stand for it. On a 20 by 20 grid whose eastern half has a weight of 30, a sample of 12 estimates the mean of x at about 12.1 on average, for a true 9.5. With an eastern weight of 1e-6 and a size of 20, it's 4.5. Random losses can also take an area's only sites: with a weight of 30 and a size of 31, the west gets one, and the average goes from 9.5 to 10.1 when a quarter are replaced. **Make a lightly weighted area a stratum of its own,** which brings all of these back to 9.5.
 
 | Name | What it is |
 |-|-|
@@ -220,6 +222,7 @@ Their values and what they add up to are only tested, and so are all the scores.
 - What `survey_chances` gives, and when it's refused.
 - A survey's scores and the analysis weights, against their definitions, and that a stratum's weights add up to its number of candidates with weight, and aren't changed by another's replacements.
 - That losing plots at random leaves an estimated mean about right, in samples and surveys where each part of the map can expect 10 new sites or more (tests/estimates.tests).
+- The figures above for biased means and for scores with kept plots, and that a stratum for the lightly weighted area mends those means.
 - That a survey of a million candidates stays quick, in one stratum, a thousand or a million (test/large_survey.stet), and so does weighing it after replacements (test/large_weights.stet).
 - That the candidates beside kept plots share the sites that are left by their weights, against the textbook method, and that the draw is the one that a huge weight for the kept plots would give. The scores and analysis weights that follow, and what `survey_chances_keeping` gives or refuses.
 - That keeping plots in one stratum moves no other's sites or reserves, and that keeping a million stays quick (test/large_keep.stet).

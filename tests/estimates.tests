@@ -4,6 +4,7 @@ import sitesample {
   Candidate, Sample, StratumPlan, SurveyCandidate, draw, draw_keeping, draw_survey_keeping,
 }
 import ./maps { grid }
+import ./parks { plan_of }
 
 // A grid of 20 by 20, whose mean x is 9.5.
 fn with_eastern_weight(weight: F64) -> List<Candidate> {
@@ -40,6 +41,39 @@ fn average_estimate(eastern_weight: F64, size: Int, loss: F64) -> F64 {
 test "losing a random quarter of a dense sample leaves its estimated mean right" {
   estimate = average_estimate(eastern_weight: each(3.0, 10.0), size: 200, loss: 0.25)
   expect estimate.is_near(9.5, 0.05)
+}
+
+test "very unequal weights bias a small sample's mean, even with nothing lost" {
+  expect average_estimate(eastern_weight: 30.0, size: 12, loss: 0.0).is_near(12.1, 0.2)
+  expect average_estimate(eastern_weight: 1e-6, size: 20, loss: 0.0).is_near(4.5, 0.1)
+}
+
+// This is the open question in NOTES.md.
+test "random losses still bias the mean if a lightly weighted area has one site" {
+  expect average_estimate(eastern_weight: 30.0, size: 31, loss: 0.0).is_near(9.5, 0.1)
+  expect average_estimate(eastern_weight: 30.0, size: 31, loss: 0.25).is_near(10.1, 0.1)
+}
+
+test "making the lightly weighted half a stratum of its own mends those means" {
+  (weight, west, east, loss) = each((30.0, 2, 10, 0.0), (1e-6, 18, 2, 0.0), (30.0, 2, 29, 0.25))
+  candidates = with_eastern_weight(weight).map(plot => {
+    stratum = if plot.x >= 10.0 { "east" } else { "west" }
+    SurveyCandidate { stratum, x: plot.x, y: plot.y, weight: plot.weight }
+  })
+
+  plan = plan_of([("west", west, 50), ("east", east, 50)])
+  var total = 0.0
+  for seed in 0..500 {
+    var rng = random.new(seed)
+    var survey = sitesample.draw_survey(candidates, plan, () => rng.float())
+    for at in 0..west + east {
+      while rng.float() < loss { _ = survey.replace(survey.sites[at].index) }
+    }
+
+    total += weighted_mean(survey.sites.map(site => site.x), survey.analysis_weights())
+  }
+
+  expect (total / 500.0).is_near(9.5, 0.1)
 }
 
 // A sample of a grid of 20 by 20 in four strips, and the chance of losing each site.

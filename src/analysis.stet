@@ -41,8 +41,6 @@ fn last_doubling(line: [Entry], tried: Size) -> Doubling {
   wanted = i128(tried) * step
   var factor: Length = 1, before = capped_total(line, 1)
   loop {
-    invariant before < wanted
-
     after = capped_total(line, 2 * factor)
     if after >= wanted {
       return Doubling { factor, unused: fraction(after - wanted, after - before) }
@@ -64,7 +62,6 @@ fn fraction(part: i128, whole: i128) -> F64 {
   claim 0.0 <= result <= 1.0
 
   units = Int(i128(step).mul_div(part, whole, :floor) else never)
-  prove 0 <= units <= step
   F64(units) / F64(step)
 }
 

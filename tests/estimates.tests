@@ -48,7 +48,7 @@ test "very unequal weights bias a small sample's mean, even with nothing lost" {
   expect average_estimate(eastern_weight: 1e-6, size: 20, loss: 0.0).is_near(4.5, 0.1)
 }
 
-// This is the open question in NOTES.md.
+// NOTES.md allows this exception, and the next test checks the advice that README.md gives for it.
 test "random losses still bias the mean if a lightly weighted area has one site" {
   expect average_estimate(eastern_weight: 30.0, size: 31, loss: 0.0).is_near(9.5, 0.1)
   expect average_estimate(eastern_weight: 30.0, size: 31, loss: 0.25).is_near(10.1, 0.1)

@@ -64,6 +64,15 @@ test "a sample's analysis weights follow their definition, through every replace
   }
 }
 
+test "a candidate with a tiny weight is counted in full" {
+  var sample = seeded(row([1.0, 1.0, 1e-300]), 2, 1, 1)
+  expect indexes(sample.sites) == [1, 0]
+  expect sample.sites.map(site => site.chance) == [1.0 - F64.epsilon(), 1.0]
+  expect are_near(sample.analysis_weights(), [2.0, 1.0])
+  expect sample.replace(1).index == 2
+  expect are_near(sample.analysis_weights(), [1.5, 1.5])
+}
+
 // These give chances from 2^-52 to within 2^-52 of 1.
 test "no candidate is lost or counted twice, however extreme the weights" {
   heavy = each(1.0, 1e15, F64.max_value())

@@ -39,6 +39,16 @@ test "the lightest plot is kept beside one that's certain by its weight" {
   expect sample.score().is_near(32.0 / 243.0, 1e-9)
 }
 
+test "where candidates coincide, keeping a plot that was certain anyway can change the sample" {
+  candidates = [100.0, 50.0, 1.0, 1.0].map(weight => Candidate { x: 0.0, y: 0.0, weight })
+  expect indexes(keeping(candidates, 3, 1, [], seed: 1).sites) == [1, 3, 0]
+  expect indexes(keeping(candidates, 3, 1, [1], seed: 1).sites) == [0, 3, 1]
+
+  keep = [1].first_items(each(0, 1))
+  expect indexes(keeping(candidates, 3, 1, keep, seed: 1).reserves) == [2]
+  expect are_near(inclusion_chances_keeping(candidates, 3, keep), [1.0, 1.0, 0.5, 0.5])
+}
+
 test "the most extreme weights and random numbers still keep a plot" {
   fraction = each(0.0, 1.0 - F64.epsilon() / 2.0)
   candidates = row([F64.max_value(), F64.from_bits(1), F64.max_value()])

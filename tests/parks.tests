@@ -71,3 +71,8 @@ pub fn park_survey() -> Survey {
 }
 
 pub fn indexes(sites: [SurveySite]) -> List<Size> { sites.map(site => site.index) }
+
+// Each stratum's score, and then the whole survey's.
+pub fn scores(survey: Survey) -> List<F64> {
+  survey.strata.map(stratum => stratum.score()) + [survey.score()]
+}

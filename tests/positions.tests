@@ -1,7 +1,7 @@
 // Checks the limit on coordinates, which keeps out the markers that stand for a missing position.
 import random
 import sitesample { Candidate, DrawError, inclusion_chances }
-import ./maps { indexes, seeded }
+import ./maps { are_near, field, indexes, seeded }
 
 fn plots_and_missing(weight: F64) -> List<Candidate> {
   List.filled_by(20, at => Candidate { x: F64(at % 5), y: F64(at / 5) })
@@ -17,6 +17,14 @@ test "a missing position with no weight is left out" {
   sample = seeded(plots_and_missing(0.0), 5, 1)
   expect indexes(sample.sites) == [19, 5, 7, 15, 8]
   expect sample.score().is_near(0.0326388889, 1e-9)
+}
+
+test "a marker inside the limit is taken as a real place" {
+  var candidates = field()
+  candidates[19] = Candidate { x: -9999.0, y: -9999.0 }
+  sites = seeded(candidates, 5, 0).sites
+  expect indexes(sites) == [3, 7, 0, 15, 19]
+  expect are_near(sites.map(site => site.chance), List.filled(5, 0.25))
 }
 
 test "a coordinate may be at the limit, but not beyond it" {

@@ -1,4 +1,4 @@
-import ./maps { grid, indexes, seeded }
+import ./maps { are_near, field, grid, indexes, seeded }
 
 test "an inaccessible site gives its place to the next reserve" {
   drawn = seeded(grid(8), 3, 1, 2)
@@ -31,4 +31,13 @@ test "only a site that's to be visited can be replaced" {
   var sample = copy drawn
   expect sample.replace(each(-1, 64, drawn.reserves[0].index)) fails :not_in_sample(_)
   expect indexes(sample.sites + sample.reserves) == indexes(drawn.sites + drawn.reserves)
+}
+
+test "a site that's already replaced is refused as such, though there are no reserves either" {
+  var sample = seeded(field(), 5, 1, 1)
+  expect sample.replace(19).index == 14
+  expect sample.replace(19) fails :not_in_sample(19)
+  expect sample.replace(14) fails :no_reserves_left
+  expect indexes(sample.sites) == [14, 5, 7, 15, 8]
+  expect are_near(sample.analysis_weights(), List.filled(5, 4.0))
 }

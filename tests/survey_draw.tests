@@ -22,6 +22,13 @@ test "a larger forest sample leaves the marsh's sites alone" {
   expect indexes(survey.strata[1].reserves) == [10, 20, 5]
 }
 
+test "the plan's order decides which random numbers each stratum gets" {
+  survey = surveyed(park(), plan_of([("marsh", 2, 1), ("forest", 4, 2)]), 1)
+  [marsh, forest] = survey.strata else panic("the plan has two strata")
+  expect indexes(survey.sites) == [8, 0, 22, 17, 5, 1]
+  expect indexes(marsh.reserves) == [20] and indexes(forest.reserves) == [19, 23]
+}
+
 test "a stratum can have uneven weights, or be taken whole" {
   survey = surveyed(lake_and_pond(), plan_of([("lake", 3, 1), ("pond", 2, 0)]), 1)
   expect indexes(survey.sites) == [3, 6, 1, 0, 5]

@@ -4,7 +4,7 @@ import sitesample {
   inclusion_chances_keeping, survey_chances_keeping,
 }
 import ./maps { are_near, random_keep }
-import ./parks { indexes, lake_and_pond, only, park, plan_of, random_park, surveyed }
+import ./parks { indexes, lake_and_pond, only, park, plan_of, random_park, scores, surveyed }
 
 fn keeping(candidates: [SurveyCandidate], plan: [StratumPlan], keep: [Int], seed: Int) -> Survey {
   var rng = random.new(seed)
@@ -54,6 +54,23 @@ test "a stratum's analysis weights count only its own replacements, and not a re
   expect are_near(weights, [other, other, 8.0 / 5.0, other, kept, 17.0 / 5.0])
   expect survey.replace(5) fails :no_reserves_left
   expect survey.analysis_weights() == weights
+}
+
+test "a survey that keeps plots is picked up with more reserves" {
+  var first = keeping(park(), park_plan(), [23, 5], seed: 1)
+  for index in [11, 10] { _ = first.replace(index) }
+  expect first.replace(5) fails :no_reserves_left
+
+  var later = keeping(park(), plan_of([("forest", 4, 2), ("marsh", 2, 3)]), [5, 23], seed: 1)
+  for index in [11, 10] { _ = later.replace(index) }
+  expect later.sites == first.sites and later.analysis_weights() == first.analysis_weights()
+  expect scores(later) == scores(first)
+
+  expect later.replace(5).index == 15
+  expect indexes(later.sites) == [9, 13, 15, 14, 23, 20]
+  (kept, other) = (143.0 / 113.0, 668.0 / 113.0)
+  expect are_near(later.analysis_weights(), [other, other, 2.5, other, kept, 2.5])
+  expect are_near(scores(later), [5.0 / 32.0, 25.0 / 64.0, 47.0 / 108.0])
 }
 
 test "each stratum gets an ordinary draw that keeps its own plots" (seed: Int) {

@@ -1,12 +1,7 @@
 import sitesample { Candidate, Survey, SurveyCandidate, inclusion_chances, survey_chances }
 import ./maps { are_near, defined_score, seeded }
 import ./parks {
-  field_with_lost_plot, indexes, only, park, park_survey, plan_of, random_park, surveyed,
-}
-
-// Each stratum's score, and then the whole survey's.
-fn scores(survey: Survey) -> List<F64> {
-  survey.strata.map(stratum => stratum.score()) + [survey.score()]
+  field_with_lost_plot, indexes, only, park, park_survey, plan_of, random_park, scores, surveyed,
 }
 
 test "the park's scores follow its current sites" {

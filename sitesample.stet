@@ -70,40 +70,11 @@ pub fn draw(
   reserves: Int,
   next_random: fn() -> Fraction,
 ) -> Sample fails DrawError {
-  claim succeeds
-    == (size >= 1
-      and reserves >= 0
-      and size + reserves <= frame.eligible_count(candidates)
-      and every each in candidates { frame.is_usable(each) })
+  claim succeeds == frame.can_be_drawn(candidates, size, reserves, [])
   claim if succeeds {
-    result.sites.size == size and result.reserves.size == reserves
-  }
-
-  claim if succeeds {
-    every site in result.sites + result.reserves { is_eligible(site, candidates) }
-  }
-
-  // Each site reports its candidate's chance, and a chance of 1 is always met.
-  claim if succeeds {
-    every site in result.sites + result.reserves {
-      identical(site.chance, inclusion_chances(candidates, size)[site.index])
-    }
-  }
-
-  claim if succeeds {
-    every index, chance in inclusion_chances(candidates, size) {
-      if chance == 1.0 { result.sites.any(site => site.index == index) }
-    }
-  }
-
-  // Each candidate with weight is on the line, for a length that's its chance. The main sites are
-  // those marked from a start that was picked from a whole step, so `steps.length_is_chance`
-  // applies.
-  claim if succeeds { is_permutation(result.line, frame.entries(candidates, size)) }
-  claim if succeeds {
-    any luck.pick(_, count) returned start {
-      count == chances.step and are_marked(result.sites, result.line, start)
-    }
+    result.meets(candidates, size, reserves)
+      and result.has_chances(inclusion_chances(candidates, size))
+      and result.is_marked_among(frame.entries(candidates, size))
   }
 
   draw_keeping(candidates, size, reserves, [], next_random) catch KeepError(_) {
@@ -122,36 +93,14 @@ pub fn draw_keeping(
 ) -> Sample fails DrawError | KeepError {
   claim succeeds == frame.can_be_drawn(candidates, size, reserves, keep)
   claim if succeeds {
+    result.meets(candidates, size, reserves)
+      and result.has_chances(inclusion_chances_keeping(candidates, size, keep))
+      and result.is_marked_among(frame.entries(candidates, size, keep))
+  }
+
+  claim if succeeds {
     every index in keep {
       result.sites.any(site => site.index == index and site.chance == 1.0)
-    }
-  }
-
-  // The rest is as for `draw`.
-  claim if succeeds {
-    result.sites.size == size and result.reserves.size == reserves
-  }
-
-  claim if succeeds {
-    every site in result.sites + result.reserves {
-      is_eligible(site, candidates)
-        and identical(site.chance, inclusion_chances_keeping(candidates, size, keep)[site.index])
-    }
-  }
-
-  claim if succeeds {
-    every index, chance in inclusion_chances_keeping(candidates, size, keep) {
-      if chance == 1.0 { result.sites.any(site => site.index == index) }
-    }
-  }
-
-  claim if succeeds {
-    is_permutation(result.line, frame.entries(candidates, size, keep))
-  }
-
-  claim if succeeds {
-    any luck.pick(_, count) returned start {
-      count == chances.step and are_marked(result.sites, result.line, start)
     }
   }
 
@@ -223,12 +172,33 @@ pub fn Sample.analysis_weights(self) -> List<F64> {
   analysis.weights(@sites.map(site => site.chance), @line, @inaccessible.size)
 }
 
-// The site is one of the candidates, and that one's weight isn't zero.
-spec fn is_eligible(site: Site, candidates: [Candidate]) -> Bool {
-  candidates.get(site.index) is some(candidate)
-    and candidate.weight > 0.0
-    and identical(site.x, candidate.x)
-    and identical(site.y, candidate.y)
+// The sample has the numbers that were asked for, and each site and reserve is a candidate whose
+// weight isn't zero.
+spec fn Sample.meets(self, candidates: [Candidate], size: Int, reserves: Int) -> Bool {
+  @sites.size == size and @reserves.size == reserves and every site in @sites + @reserves {
+    candidates.get(site.index) is some(candidate)
+      and candidate.weight > 0.0
+      and identical(site.x, candidate.x)
+      and identical(site.y, candidate.y)
+  }
+}
+
+// Each site and reserve reports its candidate's chance, and a chance of 1 is always met.
+spec fn Sample.has_chances(self, by_index: [F64]) -> Bool {
+  (every site in @sites + @reserves {
+    site.index < by_index.size and identical(site.chance, by_index[site.index])
+  })
+    and every index, chance in by_index {
+      if chance == 1.0 { @sites.any(site => site.index == index) }
+    }
+}
+
+// Each entry is on the line, for a length that's its chance. The main sites are those marked from a
+// start that was picked from a whole step, so `steps.length_is_chance` applies.
+spec fn Sample.is_marked_among(self, entries: [Entry]) -> Bool {
+  is_permutation(@line, entries) and any luck.pick(_, count) returned start {
+    count == chances.step and are_marked(@sites, @line, start)
+  }
 }
 
 // The sites are just the entries that the marks from this start land on.
@@ -246,21 +216,9 @@ fn site_for(entry: Entry, candidates: [Candidate]) -> Site {
 // Returns each candidate's chance of being a main site in a sample of `size` sites. The chances are
 // in proportion to the weights and add up to `size`, except that none is more than 1.
 pub fn inclusion_chances(candidates: [Candidate], size: Int) -> List<F64> fails DrawError {
-  claim succeeds
-    == (1 <= size <= frame.eligible_count(candidates)
-      and every each in candidates { frame.is_usable(each) })
-  claim if succeeds { result.size == candidates.size }
+  claim succeeds == frame.can_be_drawn(candidates, size, 0, [])
   claim if succeeds {
-    every index, chance in result {
-      0.0 <= chance <= 1.0 and (chance > 0.0) == (candidates[index].weight > 0.0)
-    }
-  }
-
-  // These are the chances of the entries, whose lengths add up to exactly `size` steps.
-  claim if succeeds {
-    every entry in frame.entries(candidates, size) {
-      identical(result[entry.index], chances.chance(entry.length))
-    }
+    are_chances_of(result, candidates, frame.entries(candidates, size))
   }
 
   inclusion_chances_keeping(candidates, size, []) catch KeepError(_) { panic("no plot is kept") }
@@ -272,22 +230,12 @@ pub fn inclusion_chances_keeping(candidates: [Candidate], size: Int, keep: [Int]
     fails DrawError | KeepError {
   claim succeeds == frame.can_be_drawn(candidates, size, 0, keep)
   claim never panics
-  claim if succeeds { result.size == candidates.size }
+  claim if succeeds {
+    are_chances_of(result, candidates, frame.entries(candidates, size, keep))
+  }
+
   claim if succeeds {
     every index in keep { result[index] == 1.0 }
-  }
-
-  // The rest is as for `inclusion_chances`. So no candidate with weight loses its chance.
-  claim if succeeds {
-    every index, chance in result {
-      0.0 <= chance <= 1.0 and (chance > 0.0) == (candidates[index].weight > 0.0)
-    }
-  }
-
-  claim if succeeds {
-    every entry in frame.entries(candidates, size, keep) {
-      identical(result[entry.index], chances.chance(entry.length))
-    }
   }
 
   frame.check_draw(candidates, size, reserves: 0, keep)
@@ -307,4 +255,16 @@ pub fn inclusion_chances_keeping(candidates: [Candidate], size: Int, keep: [Int]
   }
 
   by_index
+}
+
+// Each candidate has a chance, which is 0 just if its weight is. They're the chances of the
+// entries, whose lengths add up to a step for each site.
+spec fn are_chances_of(by_index: [F64], candidates: [Candidate], entries: [Entry]) -> Bool {
+  by_index.size == candidates.size
+    and (every index, chance in by_index {
+      0.0 <= chance <= 1.0 and (chance > 0.0) == (candidates[index].weight > 0.0)
+    })
+    and every entry in entries {
+      entry.index < by_index.size and identical(by_index[entry.index], chances.chance(entry.length))
+    }
 }

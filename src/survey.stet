@@ -82,6 +82,20 @@ pub spec fn Stratum.meets(self, wanted: StratumPlan, candidates: [SurveyCandidat
   }
 }
 
+// The strata are those of the plan, with the sites and reserves that it asks for.
+spec fn Survey.meets(self, plan: [StratumPlan], candidates: [SurveyCandidate]) -> Bool {
+  @strata.size == plan.size and every at, stratum in @strata {
+    stratum.meets(plan[at], candidates) and stratum.reserves.size == plan[at].reserves
+  }
+}
+
+// The visiting order is fair, follows the rule in turns.stet, and keeps each stratum's own order.
+spec fn Survey.is_in_order(self, plan: [StratumPlan]) -> Bool {
+  is_fair_order(@sites, plan)
+    and turns.follow_the_rule(@order, sizes_of(@strata))
+    and turns.are_in_own_order(@order, sizes_of(@strata))
+}
+
 // Wherever a crew stops, each stratum has had its share of the sites, rounded up or down.
 pub spec fn is_fair_order(sites: [SurveySite], plan: [StratumPlan]) -> Bool {
   sites.size == plan.sum(wanted => wanted.size) and every stop in 0..=sites.size {
@@ -110,17 +124,7 @@ pub fn draw_survey(
   next_random: fn() -> Fraction,
 ) -> Survey fails SurveyError {
   claim succeeds == strata.can_be_drawn(candidates, plan)
-  claim if succeeds {
-    result.strata.size == plan.size and every at, stratum in result.strata {
-      stratum.meets(plan[at], candidates) and stratum.reserves.size == plan[at].reserves
-    }
-  }
-
-  claim if succeeds { is_fair_order(result.sites, plan) }
-  claim if succeeds { turns.follow_the_rule(result.order, sizes_of(result.strata)) }
-  claim if succeeds {
-    turns.are_in_own_order(result.order, sizes_of(result.strata))
-  }
+  claim if succeeds { result.meets(plan, candidates) and result.is_in_order(plan) }
 
   draw_survey_keeping(candidates, plan, [], next_random) catch KeepError(_) {
     panic("no plot is kept")
@@ -137,21 +141,9 @@ pub fn draw_survey_keeping(
 ) -> Survey fails SurveyError | KeepError {
   claim succeeds
     == (strata.can_be_drawn(candidates, plan) and strata.can_be_kept(candidates, plan, keep))
+  claim if succeeds { result.meets(plan, candidates) and result.is_in_order(plan) }
   claim if succeeds {
     every index in keep { is_certain_in(result.sites, index) }
-  }
-
-  // The rest is as for `draw_survey`.
-  claim if succeeds {
-    result.strata.size == plan.size and every at, stratum in result.strata {
-      stratum.meets(plan[at], candidates) and stratum.reserves.size == plan[at].reserves
-    }
-  }
-
-  claim if succeeds { is_fair_order(result.sites, plan) }
-  claim if succeeds { turns.follow_the_rule(result.order, sizes_of(result.strata)) }
-  claim if succeeds {
-    turns.are_in_own_order(result.order, sizes_of(result.strata))
   }
 
   groups = strata.members(candidates, plan)

@@ -2,7 +2,7 @@
 
 pub module
 
-part src/survey, src/proofs/survey
+part src/survey, src/proofs/sample, src/proofs/survey
 
 import ./src/analysis
 import ./src/balance
@@ -111,21 +111,8 @@ pub fn draw_keeping(
   start = luck.pick(next_random(), chances.step)
   places = steps.choose(line, start, next_random(), size, reserves)
   chosen = places.map(at => site_for(line[at], candidates))
-  prove line.all_distinct(entry => entry.index)
-  prove chosen.all_distinct(site => site.index)
-  prove every site in chosen { analysis.is_chance(site.chance) }
-  prove identical(chosen[..size] + chosen[size..], chosen)
-  prove are_marked(chosen[..size], line, start)
-  prove every index in keep {
-    any entry in line { entry.index == index and entry.length == chances.step }
-  }
-
-  prove every entry in line {
-    if entry.length == chances.step {
-      chosen[..size].any(site => site.index == entry.index and site.chance == 1.0)
-    }
-  }
-
+  proof places_give_sites(chosen, places, line, candidates)
+  proof marks_give_main_sites(chosen, places, line, start, size)
   Sample { sites: chosen[..size], reserves: chosen[size..], line }
 }
 

@@ -50,6 +50,11 @@ pub spec fn eligible_count(candidates: [Candidate]) -> Int {
   candidates.count(candidate => candidate.weight > 0.0)
 }
 
+// How many different candidates are kept.
+spec fn kept_count(candidates: [Candidate], keep: [Int]) -> Int {
+  range_list(0, candidates.size).count(index => keep.has(index))
+}
+
 spec fn have_weight(indexes: [Int], candidates: [Candidate]) -> Bool {
   every index in indexes {
     0 <= index < candidates.size and candidates[index].weight > 0.0
@@ -58,7 +63,7 @@ spec fn have_weight(indexes: [Int], candidates: [Candidate]) -> Bool {
 
 // There's no reason to refuse the draw.
 pub spec fn can_be_drawn(candidates: [Candidate], size: Int, reserves: Int, keep: [Int]) -> Bool {
-  kept = keeping.count_below(candidates.size, keep)
+  kept = kept_count(candidates, keep)
   size >= 1
     and reserves >= 0
     and size + reserves <= eligible_count(candidates)
@@ -127,7 +132,7 @@ fn kept_and_others(candidates: [Candidate], keep: [Int]) -> (List<Size>, List<Si
   }
 
   claim every index in result.1 { not keep.has(index) }
-  claim result.0.size == keeping.count_below(candidates.size, keep)
+  claim result.0.size == kept_count(candidates, keep)
 
   is_kept = keeping.flags(keep, candidates.size)
   var kept = List<Size>(), others = List<Size>()

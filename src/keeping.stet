@@ -20,11 +20,6 @@ KeepError is Shown {
   }
 }
 
-// How many different plots are kept, among the indexes below `end`.
-pub spec fn count_below(end: Int, keep: [Int]) -> Int {
-  range_list(0, end).count(index => keep.has(index))
-}
-
 // `weights` are those of the whole list of candidates.
 pub fn check_plots(keep: [Int], weights: [F64]) fails KeepError {
   claim succeeds == every index in keep { 0 <= index < weights.size and weights[index] != 0.0 }

@@ -40,13 +40,20 @@ pub spec fn member_count(candidates: [SurveyCandidate], stratum: Str) -> Int {
   candidates.count(candidate => candidate.is_member(stratum))
 }
 
-// These are all of the stratum's candidates that have a positive weight.
-pub spec fn are_members(indexes: [Size], candidates: [SurveyCandidate], stratum: Str) -> Bool {
-  indexes.size == member_count(candidates, stratum)
-    and indexes.all_distinct(index => index)
-    and every index in indexes {
-      index < candidates.size and candidates[index].is_member(stratum)
-    }
+// The indexes of the stratum's candidates that have a positive weight, in order.
+pub spec fn members_of(candidates: [SurveyCandidate], stratum: Str) -> [Int] {
+  claim result.size == member_count(candidates, stratum) and result.all_distinct(index => index)
+  claim every index in result {
+    0 <= index < candidates.size and candidates[index].is_member(stratum)
+  }
+
+  claim every index, each in candidates {
+    if each.is_member(stratum) { result.has(index) }
+  }
+
+  last = candidates.last() else return []
+  earlier = candidates[..candidates.size - 1]
+  members_of(earlier, stratum) + if last.is_member(stratum) { [earlier.size] } else { [] }
 }
 
 // There's no reason to refuse the survey.
@@ -72,18 +79,8 @@ pub spec fn can_be_kept(candidates: [SurveyCandidate], plan: [StratumPlan], keep
 }
 
 spec fn leaves_room(candidates: [SurveyCandidate], stratum: StratumPlan, keep: [Int]) -> Bool {
-  kept = members_below(candidates.size, candidates, stratum.name).count(index => keep.has(index))
+  kept = members_of(candidates, stratum.name).count(index => keep.has(index))
   kept <= stratum.size and if kept < member_count(candidates, stratum.name) { kept < stratum.size }
-}
-
-// The indexes below `end` of the stratum's candidates that have a positive weight.
-spec fn members_below(end: Int, candidates: [SurveyCandidate], stratum: Str) -> [Int] {
-  claim every index, each in candidates {
-    if index < end and each.is_member(stratum) { result.has(index) }
-  }
-
-  range_list(0, end)
-    .filter(index => candidates.get(index) is some(each) and each.is_member(stratum))
 }
 
 // For each stratum in the plan, returns the indexes of its candidates that have a positive weight.
@@ -94,13 +91,7 @@ pub fn members(candidates: [SurveyCandidate], plan: [StratumPlan]) -> List<List<
   claim succeeds == can_be_drawn(candidates, plan)
   claim if succeeds {
     result.size == plan.size
-      and every at, group in result { are_members(group, candidates, plan[at].name) }
-  }
-
-  claim if succeeds {
-    every at, group in result {
-      group == members_below(candidates.size, candidates, plan[at].name)
-    }
+      and every at, group in result { group == members_of(candidates, plan[at].name) }
   }
 
   claim if succeeds {
@@ -112,12 +103,6 @@ pub fn members(candidates: [SurveyCandidate], plan: [StratumPlan]) -> List<List<
   }
 
   groups = grouped(candidates, plan)
-  prove every at, stratum in plan {
-    every index, each in candidates {
-      if each.is_member(stratum.name) { groups[at].has(index) }
-    }
-  }
-
   for at, stratum in plan {
     frame.check_counts(stratum.size, stratum.reserves, eligible: groups[at].size) catch reason {
       fail :bad_stratum(stratum.name, reason)
@@ -135,10 +120,7 @@ pub fn kept_members(
   keep: [Int],
 ) -> List<List<Int>> fails KeepError {
   proved require groups.size == plan.size, every each in candidates { each.weight >= 0.0 }
-  proved require every at, group in groups {
-    are_members(group, candidates, plan[at].name)
-      and group == members_below(candidates.size, candidates, plan[at].name)
-  }
+  proved require every at, group in groups { group == members_of(candidates, plan[at].name) }
 
   claim succeeds == can_be_kept(candidates, plan, keep)
   claim if succeeds {
@@ -204,8 +186,7 @@ fn grouped(candidates: [SurveyCandidate], plan: [StratumPlan]) -> List<List<Size
   positions = positions_by_name(plan)
   var groups = List.filled(plan.size, List<Size>())
   for index, candidate in candidates {
-    invariant every at, group in groups { are_members(group, candidates[..index], plan[at].name) }
-    invariant every at, group in groups { group == members_below(index, candidates, plan[at].name) }
+    invariant every at, group in groups { group == members_of(candidates[..index], plan[at].name) }
 
     frame.check_candidate(candidate.plain(), index) catch reason { fail :bad_candidate(reason) }
     if candidate.weight > 0.0 {

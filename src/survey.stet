@@ -186,7 +186,7 @@ fn draw_stratum(
   kept: [Int],
   next_random: fn() -> Fraction,
 ) -> Stratum {
-  proved require strata.are_members(members, candidates, wanted.name)
+  proved require members == strata.members_of(candidates, wanted.name)
   claim result.meets(wanted, candidates) and result.reserves.size == wanted.reserves
   claim every member, index in members {
     if kept.has(member) { is_certain_in(result.sites, index) }

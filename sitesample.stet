@@ -40,8 +40,8 @@ pub type Sample {
   // The sites that have been replaced, earliest first.
   pub readonly inaccessible: List<Site> = [],
 
-  // The candidates that have weight, which the score is measured against.
-  line: List<Entry>,
+  // The candidates that have weight, in their order on the line.
+  entries: List<Entry>,
 }
   // No site is listed twice, so one that was inaccessible never comes back.
   claim (@sites + @reserves + @inaccessible).all_distinct(site => site.index)
@@ -113,7 +113,7 @@ pub fn draw_keeping(
   chosen = places.map(at => site_for(line[at], candidates))
   proof places_give_sites(chosen, places, line, candidates)
   proof marks_give_main_sites(chosen, places, line, start, size)
-  Sample { sites: chosen[..size], reserves: chosen[size..], line }
+  Sample { sites: chosen[..size], reserves: chosen[size..], entries: line }
 }
 
 // Replaces an inaccessible site, given by its candidate's index, with the next unused reserve, and
@@ -125,7 +125,7 @@ pub fn Sample.replace(edit self, index: Int) -> Site fails ReplaceError {
   claim if fails { identical(self, before) }
   claim if succeeds { identical([result] + @reserves, before.reserves) }
   claim @sites.size == before.sites.size
-  claim identical(@line, before.line)
+  claim identical(@entries, before.entries)
   claim if succeeds {
     every at, site in before.sites {
       if site.index == index {
@@ -137,18 +137,44 @@ pub fn Sample.replace(edit self, index: Int) -> Site fails ReplaceError {
   }
 
   at = @sites.find_where(site => site.index == index) else fail :not_in_sample(index)
-  if @reserves.is_empty() { fail :no_reserves_left }
+  use_reserve(edit @sites, edit @reserves, edit @inaccessible, at)
+}
 
-  reserve = @reserves.remove(0)
-  @inaccessible.push(@sites[at])
-  @sites[at] = reserve
+// Takes the lists of a sample or a stratum. Puts the next unused reserve in the place of the site
+// at `at`, which moves to `inaccessible`, and returns that reserve.
+fn use_reserve<S: Copy + Owned>(
+  edit sites: List<S>,
+  edit reserves: List<S>,
+  edit inaccessible: List<S>,
+  at: Size,
+) -> S fails ReplaceError {
+  claim succeeds == (old reserves.size > 0)
+  claim if fails {
+    identical((sites, reserves, inaccessible), (old sites, old reserves, old inaccessible))
+  }
+
+  claim if succeeds {
+    identical([result] + reserves, old reserves)
+      and at < old sites.size
+      and identical(sites, (old sites).with_item_at(at, result))
+      and identical(inaccessible, old inaccessible + [(old sites)[at]])
+  }
+
+  claim every site in sites + reserves {
+    any each in old sites + old reserves { identical(each, site) }
+  }
+
+  if reserves.is_empty() { fail :no_reserves_left }
+
+  reserve = reserves.remove(0)
+  inaccessible.push(replace(edit sites[at], reserve))
   reserve
 }
 
 // Scores how evenly the current sites represent the candidates. Lower is better, down to 0, but
 // only between samples with the same candidates and chances. Each call goes through all the
 // candidates.
-pub fn Sample.score(self) -> F64 { balance.score(@line, Set.of(@sites.map(site => site.index))) }
+pub fn Sample.score(self) -> F64 { balance.score(@entries, @sites, site => site.index) }
 
 // Returns how many candidates each current site stands for, in visiting order. None is below 1, and
 // they add up to the number of candidates with weight, including those that were inaccessible. They
@@ -156,7 +182,7 @@ pub fn Sample.score(self) -> F64 { balance.score(@line, Set.of(@sites.map(site =
 pub fn Sample.analysis_weights(self) -> List<F64> {
   claim result.size == @sites.size and every weight in result { weight >= 1.0 }
 
-  analysis.weights(@sites.map(site => site.chance), @line, @inaccessible.size)
+  analysis.weights(@sites.map(site => site.chance), @entries, @inaccessible.size)
 }
 
 // The sample has the numbers that were asked for, and each site and reserve is a candidate whose
@@ -183,8 +209,8 @@ spec fn Sample.has_chances(self, by_index: [F64]) -> Bool {
 // Each entry is on the line, for a length that's its chance. The main sites are those marked from a
 // start that was picked from a whole step, so `steps.length_is_chance` applies.
 spec fn Sample.is_marked_among(self, entries: [Entry]) -> Bool {
-  is_permutation(@line, entries) and any luck.pick(_, count) returned start {
-    count == chances.step and are_marked(@sites, @line, start)
+  is_permutation(@entries, entries) and any luck.pick(_, count) returned start {
+    count == chances.step and are_marked(@sites, @entries, start)
   }
 }
 

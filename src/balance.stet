@@ -6,7 +6,10 @@ import ./nearest { Tree }
 
 // Each entry gives its chance to the nearest site, or in equal parts to the sites that tie. In a
 // perfectly even sample every site collects 1, and the score is the mean squared difference from 1.
-pub fn score(entries: [Entry], site_indexes: Set<Size>) -> F64 {
+// The sites may be those of a sample, a stratum or a whole survey.
+pub fn score<S>(entries: [Entry], sites: [S], index_of: fn(S) -> Size) -> F64 {
+  site_indexes = Set.of(sites.map(index_of))
+
   // Sites that coincide are searched as one spot, or each entry near them would visit them all.
   var points = entries.filter(entry => site_indexes.has(entry.index)).map(entry => entry.point)
   points.sort_by(point => (point.x, point.y))

@@ -2,7 +2,7 @@ import ./frame { Candidate }
 
 // Scores the chosen positions among equally weighted candidates in a row.
 fn row_score(xs: [F64], chosen: [Size]) -> F64 {
-  score(frame.entries(xs.map(x => Candidate { x, y: 0.0 }), chosen.size), Set.of(chosen))
+  score(frame.entries(xs.map(x => Candidate { x, y: 0.0 }), chosen.size), chosen, at => at)
 }
 
 test "an even sample scores 0, and a clumped one more" {

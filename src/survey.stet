@@ -28,12 +28,12 @@ pub type Stratum {
   // Its unused reserves, in the order to use them.
   pub readonly reserves: List<SurveySite>,
 
+  // Its sites that have been replaced, earliest first.
+  inaccessible: List<SurveySite> = [],
   // Its candidates that have weight, by their indexes in the whole list.
-  line: List<Entry>,
-  // How many of its reserves have been used.
-  replacements: Size = 0,
+  entries: List<Entry>,
 }
-  claim (@sites + @reserves).all_distinct(site => site.index)
+  claim (@sites + @reserves + @inaccessible).all_distinct(site => site.index)
   claim every site in @sites + @reserves {
     site.stratum == @name and analysis.is_chance(site.chance)
   }
@@ -50,7 +50,7 @@ pub type Survey {
 
   // Where each of `sites` is in `strata`.
   order: List<Turn>,
-  // Every stratum's line on one map, which the whole survey's score is measured against.
+  // Every stratum's entries on one map, which the whole survey's score is measured against.
   entries: List<Entry>,
 }
   // No candidate is listed in two strata.
@@ -202,7 +202,7 @@ fn draw_stratum(
     name,
     sites: sample.sites.map(site => in_survey(site, name, members)),
     reserves: sample.reserves.map(site => in_survey(site, name, members)),
-    line: sample.line.map(entry => Entry { ..entry, index: members[entry.index] }),
+    entries: sample.entries.map(entry => Entry { ..entry, index: members[entry.index] }),
   }
 }
 
@@ -211,9 +211,9 @@ fn in_survey(site: Site, stratum: Str, members: [Size]) -> SurveySite {
   SurveySite { stratum, index: members[site.index], x: site.x, y: site.y, chance: site.chance }
 }
 
-// Joins the strata's lines. Each was rescaled to suit itself, so their points can't be compared.
+// Joins the strata's entries. Each stratum was rescaled alone, so their points can't be compared.
 fn on_one_map(drawn: [Stratum], candidates: [SurveyCandidate]) -> List<Entry> {
-  var entries = drawn.flat_map(stratum => stratum.line)
+  var entries = drawn.flat_map(stratum => stratum.entries)
   points =
     entries.map(entry => Point { x: candidates[entry.index].x, y: candidates[entry.index].y })
   for at, point in plane.rescaled(points) { entries[at].point = point }
@@ -242,9 +242,10 @@ pub fn Survey.replace(edit self, index: Int) -> SurveySite fails ReplaceError {
 
   place = @sites.find_where(site => site.index == index) else fail :not_in_sample(index)
   turn = @order[place]
-  reserve = @strata[turn.stratum].use_reserve(turn.at)
-  @inaccessible.push(@sites[place])
-  @sites[place] = reserve
+  edit stratum = @strata[turn.stratum]
+  reserve =
+    use_reserve(edit stratum.sites, edit stratum.reserves, edit stratum.inaccessible, turn.at)
+  @inaccessible.push(replace(edit @sites[place], reserve))
   reserve
 }
 
@@ -266,35 +267,12 @@ spec fn Survey.is_after_replacing(self, before: Survey, place: Int, reserve: Sur
     }
 }
 
-fn Stratum.use_reserve(edit self, at: Size) -> SurveySite fails ReplaceError {
-  claim succeeds == (old @reserves.size > 0)
-  claim if fails { identical(self, old self) }
-  claim if succeeds {
-    identical([result] + @reserves, old @reserves)
-      and at < old @sites.size
-      and identical(@sites, (old @sites).with_item_at(at, result))
-  }
-
-  claim every site in @sites + @reserves {
-    any each in old @sites + old @reserves { identical(each, site) }
-  }
-
-  if @reserves.is_empty() { fail :no_reserves_left }
-
-  reserve = @reserves.remove(0)
-  @sites[at] = reserve
-  @replacements += 1
-  reserve
-}
-
 // Scores the whole survey as `Sample.score` does a sample. Each candidate's chance goes to its
 // nearest current sites in any stratum.
-pub fn Survey.score(self) -> F64 {
-  balance.score(@entries, Set.of(@sites.map(site => site.index)))
-}
+pub fn Survey.score(self) -> F64 { balance.score(@entries, @sites, site => site.index) }
 
 // Scores how evenly this stratum's current sites represent its own candidates.
-pub fn Stratum.score(self) -> F64 { balance.score(@line, Set.of(@sites.map(site => site.index))) }
+pub fn Stratum.score(self) -> F64 { balance.score(@entries, @sites, site => site.index) }
 
 // Returns how many candidates each current site stands for, in visiting order. None is below 1, and
 // a stratum's add up to its number of candidates with weight, including inaccessible ones. Each
@@ -302,11 +280,12 @@ pub fn Stratum.score(self) -> F64 { balance.score(@line, Set.of(@sites.map(site 
 pub fn Survey.analysis_weights(self) -> List<F64> {
   claim result.size == @sites.size and every weight in result { weight >= 1.0 }
 
-  by_stratum = @strata.map(stratum => {
-    analysis.weights(stratum.sites.map(site => site.chance), stratum.line, stratum.replacements)
-  })
-
+  by_stratum = @strata.map(stratum => stratum.analysis_weights())
   @order.map(turn => by_stratum[turn.stratum][turn.at])
+}
+
+fn Stratum.analysis_weights(self) -> List<F64> {
+  analysis.weights(@sites.map(site => site.chance), @entries, @inaccessible.size)
 }
 
 // Returns each candidate's chance of being a main site of its stratum. The plan's reserves are

@@ -83,79 +83,89 @@ spec fn leaves_room(candidates: [SurveyCandidate], stratum: StratumPlan, keep: [
   kept <= stratum.size and if kept < member_count(candidates, stratum.name) { kept < stratum.size }
 }
 
-// For each stratum in the plan, returns the indexes of its candidates that have a positive weight.
-// This and `kept_members` make all of a survey's refusals, so that none comes after a random number
-// has been used.
-pub fn members(candidates: [SurveyCandidate], plan: [StratumPlan]) -> List<List<Size>>
+// The candidates that one stratum is drawn from. `members` are their indexes in the whole list, and
+// `kept` are the positions in `members` of its kept plots.
+pub data Group { members: List<Size>, kept: List<Int> }
+
+// Candidates with no weight don't affect a draw, so a stratum's needs only its members.
+pub fn Group.own(self, candidates: [SurveyCandidate]) -> List<Candidate> {
+  @members.map(index => candidates[index].plain())
+}
+
+// The group has all of the stratum's members, and lists each of them that's kept.
+pub spec fn Group.is_for(self, stratum: Str, candidates: [SurveyCandidate], keep: [Int]) -> Bool {
+  @members == members_of(candidates, stratum) and has_all_kept(@kept, @members, keep)
+}
+
+spec fn has_all_kept(positions: [Int], members: [Size], keep: [Int]) -> Bool {
+  every member, index in members {
+    if keep.has(index) { positions.has(member) }
+  }
+}
+
+// Returns a group for each stratum in the plan. This makes all of a survey's refusals, so that none
+// comes after a random number has been used.
+pub fn groups(candidates: [SurveyCandidate], plan: [StratumPlan], keep: [Int]) -> List<Group>
+    fails SurveyError | KeepError {
+  claim succeeds == (can_be_drawn(candidates, plan) and can_be_kept(candidates, plan, keep))
+  claim if succeeds {
+    result.size == plan.size
+      and every at, group in result { group.is_for(plan[at].name, candidates, keep) }
+  }
+
+  by_stratum = checked_members(candidates, plan)
+  keeping.check_plots(keep, candidates.map(candidate => candidate.weight))
+
+  is_kept = keeping.flags(keep, candidates.size)
+  var found = List<Group>()
+  for at, members in take by_stratum {
+    invariant found.size == at and every done, group in found {
+      group.is_for(plan[done].name, candidates, keep) and leaves_room(candidates, plan[done], keep)
+    }
+
+    var kept = List<Int>()
+    for member, index in members {
+      invariant kept.size == members[..member].count(each => keep.has(each))
+      invariant has_all_kept(kept, members[..member], keep)
+
+      if is_kept[index] { kept.push(member) }
+    }
+
+    if not keeping.has_room(kept.size, plan[at].size, eligible: members.size) {
+      fail KeepError.too_many_kept_in(plan[at].name, kept.size)
+    }
+
+    found.push(Group { members, kept })
+  }
+
+  found
+}
+
+// Returns each stratum's members, and makes the refusals that aren't about kept plots.
+fn checked_members(candidates: [SurveyCandidate], plan: [StratumPlan]) -> List<List<Size>>
     fails SurveyError {
   claim succeeds == can_be_drawn(candidates, plan)
   claim if succeeds {
     result.size == plan.size
-      and every at, group in result { group == members_of(candidates, plan[at].name) }
+      and every at, members in result { members == members_of(candidates, plan[at].name) }
   }
 
   claim if succeeds {
     every index, each in candidates {
       if each.weight > 0.0 {
-        any group in result { group.has(index) }
+        any members in result { members.has(index) }
       }
     }
   }
 
-  groups = grouped(candidates, plan)
+  by_stratum = sorted_into_strata(candidates, plan)
   for at, stratum in plan {
-    frame.check_counts(stratum.size, stratum.reserves, eligible: groups[at].size) catch reason {
+    frame.check_counts(stratum.size, stratum.reserves, eligible: by_stratum[at].size) catch reason {
       fail :bad_stratum(stratum.name, reason)
     }
   }
 
-  groups
-}
-
-// For each of the groups that `members` returns, lists the positions in it of its kept plots.
-pub fn kept_members(
-  groups: [List<Size>],
-  candidates: [SurveyCandidate],
-  plan: [StratumPlan],
-  keep: [Int],
-) -> List<List<Int>> fails KeepError {
-  proved require groups.size == plan.size, every each in candidates { each.weight >= 0.0 }
-  proved require every at, group in groups { group == members_of(candidates, plan[at].name) }
-
-  claim succeeds == can_be_kept(candidates, plan, keep)
-  claim if succeeds {
-    result.size == groups.size and every at, kept in result { has_all_kept(kept, groups[at], keep) }
-  }
-
-  keeping.check_plots(keep, candidates.map(candidate => candidate.weight))
-
-  is_kept = keeping.flags(keep, candidates.size)
-  var by_stratum = List<List<Int>>()
-  for at, group in groups {
-    invariant every done in 0..at { leaves_room(candidates, plan[done], keep) }
-
-    var kept = List<Int>()
-    for member, index in group {
-      invariant kept.size == group[..member].count(each => keep.has(each))
-      invariant has_all_kept(kept, group[..member], keep)
-
-      if is_kept[index] { kept.push(member) }
-    }
-
-    if not keeping.has_room(kept.size, plan[at].size, eligible: group.size) {
-      fail :too_many_kept_in(plan[at].name, kept.size)
-    }
-
-    by_stratum.push(kept)
-  }
-
   by_stratum
-}
-
-spec fn has_all_kept(positions: [Int], group: [Size], keep: [Int]) -> Bool {
-  every member, index in group {
-    if keep.has(index) { positions.has(member) }
-  }
 }
 
 fn positions_by_name(plan: [StratumPlan]) -> Map<Text, Size> fails SurveyError {
@@ -181,19 +191,21 @@ fn positions_by_name(plan: [StratumPlan]) -> Map<Text, Size> fails SurveyError {
   positions
 }
 
-fn grouped(candidates: [SurveyCandidate], plan: [StratumPlan]) -> List<List<Size>>
+fn sorted_into_strata(candidates: [SurveyCandidate], plan: [StratumPlan]) -> List<List<Size>>
     fails SurveyError {
   positions = positions_by_name(plan)
-  var groups = List.filled(plan.size, List<Size>())
+  var by_stratum = List.filled(plan.size, List<Size>())
   for index, candidate in candidates {
-    invariant every at, group in groups { group == members_of(candidates[..index], plan[at].name) }
+    invariant every at, members in by_stratum {
+      members == members_of(candidates[..index], plan[at].name)
+    }
 
     frame.check_candidate(candidate.plain(), index) catch reason { fail :bad_candidate(reason) }
     if candidate.weight > 0.0 {
       at = positions.get(candidate.stratum) else fail :unknown_stratum(index)
-      groups[at].push(index)
+      by_stratum[at].push(index)
     }
   }
 
-  groups
+  by_stratum
 }

@@ -3,7 +3,7 @@
 part of sitesample
 
 import ./plane { Point }
-import ./strata
+import ./strata { Group }
 import ./turns { Turn }
 
 // A place that could be sampled, and the name of its stratum:
@@ -146,21 +146,20 @@ pub fn draw_survey_keeping(
     every index in keep { is_certain_in(result.sites, index) }
   }
 
-  groups = strata.members(candidates, plan)
-  kept = strata.kept_members(groups, candidates, plan, keep)
+  groups = strata.groups(candidates, plan, keep)
   var drawn = List<Stratum>()
-  for at, members in groups {
+  for at, group in groups {
     invariant drawn.size == at and every done, stratum in drawn {
       stratum.meets(plan[done], candidates) and stratum.reserves.size == plan[done].reserves
     }
 
     invariant every done, stratum in drawn {
-      every index in groups[done] {
+      every index in groups[done].members {
         if keep.has(index) { is_certain_in(stratum.sites, index) }
       }
     }
 
-    drawn.push(draw_stratum(candidates, members, plan[at], kept[at], next_random))
+    drawn.push(draw_stratum(candidates, group, plan[at], next_random))
   }
 
   prove every index in keep {
@@ -177,24 +176,21 @@ pub fn draw_survey_keeping(
   Survey { strata: drawn, sites, order, entries }
 }
 
-// Candidates with no weight don't affect a draw, so this leaves out all but the stratum's members.
-// `kept` holds positions among those.
 fn draw_stratum(
   candidates: [SurveyCandidate],
-  members: [Size],
+  group: Group,
   wanted: StratumPlan,
-  kept: [Int],
   next_random: fn() -> Fraction,
 ) -> Stratum {
-  proved require members == strata.members_of(candidates, wanted.name)
+  proved require group.members == strata.members_of(candidates, wanted.name)
   claim result.meets(wanted, candidates) and result.reserves.size == wanted.reserves
-  claim every member, index in members {
-    if kept.has(member) { is_certain_in(result.sites, index) }
+  claim every member, index in group.members {
+    if group.kept.has(member) { is_certain_in(result.sites, index) }
   }
 
   StratumPlan { name, size, reserves } = wanted
-  own = members.map(index => candidates[index].plain())
-  sample = draw_keeping(own, size, reserves, kept, next_random) catch _ {
+  Group { members, kept } = group
+  sample = draw_keeping(group.own(candidates), size, reserves, kept, next_random) catch _ {
     panic("the stratum was checked")
   }
 
@@ -302,16 +298,15 @@ pub fn survey_chances_keeping(
   plan: [StratumPlan],
   keep: [Int],
 ) -> List<F64> fails SurveyError | KeepError {
-  groups = strata.members(candidates, plan.map(stratum => StratumPlan { ..stratum, reserves: 0 }))
-  kept = strata.kept_members(groups, candidates, plan, keep)
+  without_reserves = plan.map(stratum => StratumPlan { ..stratum, reserves: 0 })
+  groups = strata.groups(candidates, without_reserves, keep)
   var by_index = List.filled(candidates.size, 0.0)
-  for at, members in groups {
-    own = members.map(index => candidates[index].plain())
-    own_chances = inclusion_chances_keeping(own, plan[at].size, kept[at]) catch _ {
+  for at, group in groups {
+    own = inclusion_chances_keeping(group.own(candidates), plan[at].size, group.kept) catch _ {
       panic("the stratum was checked")
     }
 
-    for member, index in members { by_index[index] = own_chances[member] }
+    for member, index in group.members { by_index[index] = own[member] }
   }
 
   by_index

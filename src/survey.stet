@@ -147,25 +147,10 @@ pub fn draw_survey_keeping(
   }
 
   groups = strata.groups(candidates, plan, keep)
-  var drawn = List<Stratum>()
-  for at, group in groups {
-    invariant drawn.size == at and every done, stratum in drawn {
-      stratum.meets(plan[done], candidates) and stratum.reserves.size == plan[done].reserves
-    }
+  drawn =
+    List.filled_by(plan.size, at => { draw_stratum(candidates, groups[at], plan[at], next_random) })
 
-    invariant every done, stratum in drawn {
-      every index in groups[done].members {
-        if keep.has(index) { is_certain_in(stratum.sites, index) }
-      }
-    }
-
-    drawn.push(draw_stratum(candidates, group, plan[at], next_random))
-  }
-
-  prove every index in keep {
-    any stratum in drawn { is_certain_in(stratum.sites, index) }
-  }
-
+  proof kept_plots_are_certain(drawn, groups, candidates, plan, keep)
   sizes: List<Size> = drawn.map(stratum => stratum.sites.size)
   order = turns.in_order(sizes)
   sites = order.map(turn => drawn[turn.stratum].sites[turn.at])
@@ -184,9 +169,7 @@ fn draw_stratum(
 ) -> Stratum {
   proved require group.members == strata.members_of(candidates, wanted.name)
   claim result.meets(wanted, candidates) and result.reserves.size == wanted.reserves
-  claim every member, index in group.members {
-    if group.kept.has(member) { is_certain_in(result.sites, index) }
-  }
+  claim result.keeps(group)
 
   StratumPlan { name, size, reserves } = wanted
   Group { members, kept } = group
@@ -199,6 +182,13 @@ fn draw_stratum(
     sites: sample.sites.map(site => in_survey(site, name, members)),
     reserves: sample.reserves.map(site => in_survey(site, name, members)),
     entries: sample.entries.map(entry => Entry { ..entry, index: members[entry.index] }),
+  }
+}
+
+// Each of the group's kept plots is a main site, with a chance of 1.
+spec fn Stratum.keeps(self, group: Group) -> Bool {
+  every member, index in group.members {
+    if group.kept.has(member) { is_certain_in(@sites, index) }
   }
 }
 

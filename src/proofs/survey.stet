@@ -26,6 +26,25 @@ proof fn fair_turns_give_fair_order(
   }
 }
 
+// Every kept plot is in some group, so it's a certain site of that group's stratum.
+proof fn kept_plots_are_certain(
+  drawn: [Stratum],
+  groups: [Group],
+  candidates: [SurveyCandidate],
+  plan: [StratumPlan],
+  keep: [Int],
+) {
+  require strata.can_be_drawn(candidates, plan), strata.can_be_kept(candidates, plan, keep)
+  require groups.size == plan.size, drawn.size == plan.size
+  require every at, group in groups {
+    group.is_for(plan[at].name, candidates, keep) and drawn[at].keeps(group)
+  }
+
+  claim every index in keep {
+    any stratum in drawn { is_certain_in(stratum.sites, index) }
+  }
+}
+
 // A certain site of any stratum is in the visiting order.
 proof fn certain_sites_are_visited(
   order: [Turn],

@@ -216,6 +216,8 @@ spec fn Sample.is_marked_among(self, entries: [Entry]) -> Bool {
 
 // The sites are just the entries that the marks from this start land on.
 spec fn are_marked(sites: [Site], line: [Entry], start: Int) -> Bool {
+  opaque  // Only a lemma has to look inside, which keeps the proofs of the draws quick.
+
   every at, entry in line {
     sites.any(site => site.index == entry.index) == steps.is_marked(line, start, at)
   }

@@ -2,7 +2,8 @@
 
 pub module
 
-part src/survey, src/proofs/sample, src/proofs/survey
+part src/survey/types, src/survey/draw, src/survey/chances, src/survey/replace, src/survey/measures
+part src/proofs/sample, src/proofs/survey
 
 import ./src/analysis
 import ./src/balance

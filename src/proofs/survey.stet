@@ -1,4 +1,4 @@
-// Lemmas for the claims in survey.stet.
+// Lemmas for the claims in src/survey/draw.stet.
 
 part of sitesample
 

@@ -48,7 +48,7 @@ pub type Sample {
   claim (@sites + @reserves + @inaccessible).all_distinct(site => site.index)
   // Nobody is sent beyond the limit on coordinates, where a position stands for a missing one.
   claim every site in @sites + @reserves { -1e15 <= site.x <= 1e15 and -1e15 <= site.y <= 1e15 }
-  claim every site in @sites + @reserves { analysis.is_chance(site.chance) }
+  claim every site in @sites + @reserves { chances.is_chance(site.chance) }
 
 // Why a site can't be replaced.
 pub type ReplaceError = not_in_sample(Int) | no_reserves_left

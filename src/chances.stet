@@ -9,8 +9,11 @@ pub const step = 1 << step_bits
 // No length is longer than a step, so no site can be chosen twice.
 pub type Length = Int where 1 <= it <= step
 
+// The smallest chance is 2^-52, which is about 2.2e-16.
+pub spec fn is_chance(value: F64) -> Bool { 1e-16 <= value <= 1.0 }
+
 pub fn chance(length: Length) -> F64 {
-  claim 1e-16 <= result <= 1.0
+  claim is_chance(result)
   claim (result == 1.0) == (length == step)
   claim (result * F64(step)).is_near(F64(length), F64(length) * 1e-15)
 

@@ -16,7 +16,7 @@ proof fn places_give_sites(chosen: [Site], places: [Size], line: [Entry], candid
   require are_at(chosen, places, line), places.all_distinct(at => at)
   require frame.are_drawn_from(line, candidates)
   claim chosen.all_distinct(site => site.index)
-  claim every site in chosen { analysis.is_chance(site.chance) }
+  claim every site in chosen { chances.is_chance(site.chance) }
 }
 
 // The first `size` sites are the marked entries, and those include every one that's a step long.

@@ -34,7 +34,7 @@ pub type Stratum {
 }
   claim (@sites + @reserves + @inaccessible).all_distinct(site => site.index)
   claim every site in @sites + @reserves {
-    site.stratum == @name and analysis.is_chance(site.chance)
+    site.stratum == @name and chances.is_chance(site.chance)
   }
   claim every site in @sites + @reserves { -1e15 <= site.x <= 1e15 and -1e15 <= site.y <= 1e15 }
 

@@ -1,7 +1,9 @@
 import sitesample { inclusion_chances }
-import ./maps { Crowded, are_near, crowded, defined_weights, grid, indexes, row, seeded }
+import ./helpers { are_near, indexes, seeded, surveyed }
+import ./maps { Crowded, crowded, grid, row }
+import ./models { defined_weights }
 import ./parks {
-  field_with_lost_plot, lake_and_pond, only, park_survey, plan_of, random_park, surveyed,
+  field_with_lost_plot, lake_and_pond, lake_and_pond_plan, only, park_survey, plan_of, random_park,
 }
 
 test "sites with equal chances stand for equal numbers of candidates" {
@@ -92,7 +94,7 @@ test "a survey's analysis weights come in visiting order" {
 }
 
 test "a replacement changes the analysis weights of its own stratum" {
-  var survey = surveyed(lake_and_pond(), plan_of([("lake", 3, 1), ("pond", 2, 0)]), 1)
+  var survey = surveyed(lake_and_pond(), lake_and_pond_plan(), 1)
   expect are_near(survey.analysis_weights(), [19.0 / 7.0, 1.0, 9.0 / 7.0, 1.0, 1.0])
   expect survey.replace(0).index == 4
   expected = [1745.0 / 1223.0, 1.0, 1465.0 / 1223.0, 2905.0 / 1223.0, 1.0]

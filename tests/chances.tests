@@ -1,11 +1,9 @@
 import random
 import sitesample { Candidate, inclusion_chances, inclusion_chances_keeping }
+import ./helpers { are_near }
 import ./maps { field, random_keep, row }
 
-fn are_near(actual: [F64], expected: [F64]) -> Bool {
-  actual.size == expected.size
-    and List.filled_by(actual.size, at => actual[at].is_near(expected[at], 1e-13)).all(near => near)
-}
+const tolerance = 1e-13
 
 // The textbook method: share out in proportion, cap what's over 1, and repeat with the rest.
 fn plain_chances(weights: [F64], size: Int) -> List<F64> {
@@ -31,7 +29,7 @@ test "chances are in proportion to the weights" {
 }
 
 test "weights that are already chances stay as they are" {
-  expect are_near(inclusion_chances(row([0.1, 1.0, 0.6, 0.3]), 2), [0.1, 1.0, 0.6, 0.3])
+  expect are_near(inclusion_chances(row([0.1, 1.0, 0.6, 0.3]), 2), [0.1, 1.0, 0.6, 0.3], tolerance)
 }
 
 test "capping one chance at 1 can push another over" {
@@ -41,7 +39,7 @@ test "capping one chance at 1 can push another over" {
 test "chances agree with the textbook method" (small: List<u8>) {
   weights = small.first_items(30).map(weight => F64(weight))
   for size in 1..=weights.count(weight => weight > 0.0) {
-    expect are_near(inclusion_chances(row(weights), size), plain_chances(weights, size))
+    expect are_near(inclusion_chances(row(weights), size), plain_chances(weights, size), tolerance)
   }
 }
 
@@ -90,17 +88,21 @@ test "an impossible size is refused" {
 
 test "kept plots are certain, and the field's other candidates share the sites that are left" {
   chances = inclusion_chances_keeping(field(), 5, each([0, 12], [12, 0]))
-  expect are_near(chances, List.filled_by(20, at => if at is 0 | 12 { 1.0 } else { 1.0 / 6.0 }))
+  expect are_near(
+    chances,
+    List.filled_by(20, at => if at is 0 | 12 { 1.0 } else { 1.0 / 6.0 }),
+    tolerance,
+  )
 }
 
 test "keeping plots can leave a heavy candidate certain, or not" {
   candidates = row([20.0, 4.0, 3.0, 2.0, 1.0])
   one = inclusion_chances_keeping(candidates, 3, [4])
-  expect are_near(one, [1.0, 4.0 / 9.0, 1.0 / 3.0, 2.0 / 9.0, 1.0])
+  expect are_near(one, [1.0, 4.0 / 9.0, 1.0 / 3.0, 2.0 / 9.0, 1.0], tolerance)
   two = inclusion_chances_keeping(candidates, 3, [3, 4])
-  expect are_near(two, [20.0 / 27.0, 4.0 / 27.0, 1.0 / 9.0, 1.0, 1.0])
+  expect are_near(two, [20.0 / 27.0, 4.0 / 27.0, 1.0 / 9.0, 1.0, 1.0], tolerance)
   heaviest = inclusion_chances_keeping(candidates, 3, [0])
-  expect are_near(heaviest, [1.0, 0.8, 0.6, 0.4, 0.2])
+  expect are_near(heaviest, [1.0, 0.8, 0.6, 0.4, 0.2], tolerance)
   expect heaviest == inclusion_chances_keeping(candidates, 3, [])
 }
 
@@ -118,6 +120,6 @@ test "the chances beside kept plots agree with the textbook method" (small: List
     for index in keep { others[index] = 0.0 }
     var expected = plain_chances(others, size - Set.of(keep).size)
     for index in keep { expected[index] = 1.0 }
-    expect are_near(inclusion_chances_keeping(row(weights), size, keep), expected)
+    expect are_near(inclusion_chances_keeping(row(weights), size, keep), expected, tolerance)
   }
 }

@@ -1,5 +1,6 @@
 import sitesample { Candidate, Fraction, draw, inclusion_chances }
-import ./maps { Crowded, counts_by_square, crowded, grid, indexes, row, seeded }
+import ./helpers { counts_by_square, indexes, seeded }
+import ./maps { Crowded, crowded, grid, row }
 
 test "a sample has the requested number of distinct sites, all with weight" (
   spots: List<Crowded>,

@@ -4,7 +4,7 @@ import sitesample {
   Candidate, Sample, StratumPlan, SurveyCandidate, draw, draw_keeping, draw_survey_keeping,
 }
 import ./maps { grid }
-import ./parks { plan_of }
+import ./parks { in_stratum, plan_of }
 
 // A grid of 20 by 20, whose mean x is 9.5.
 fn with_eastern_weight(weight: F64) -> List<Candidate> {
@@ -136,10 +136,7 @@ test "each part of a stratum has its true share, though strata lose sites at dif
   var candidates = List<SurveyCandidate>(), plan = List<StratumPlan>(), keep = List<Int>()
   for at, design in designs {
     keep += design.keep.map(index => candidates.size + index)
-    candidates += design.candidates.map(plot => {
-      SurveyCandidate { stratum: "{at}", x: plot.x, y: plot.y, weight: plot.weight }
-    })
-
+    candidates += in_stratum("{at}", design.candidates)
     plan.push(StratumPlan { name: "{at}", size: design.size, reserves: 400 - design.size })
   }
 

@@ -1,8 +1,8 @@
 import random
 import sitesample { Candidate, Sample, draw, draw_keeping, inclusion_chances_keeping }
-import ./maps {
-  Crowded, are_near, crowded, defined_score, defined_weights, field, indexes, random_keep, row,
-}
+import ./helpers { are_near, indexes }
+import ./maps { Crowded, crowded, field, random_keep, row }
+import ./models { defined_score, defined_weights }
 
 fn keeping(candidates: [Candidate], size: Int, reserves: Int, keep: [Int], seed: Int) -> Sample {
   var rng = random.new(seed)

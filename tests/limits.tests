@@ -1,7 +1,8 @@
 // Checks README.md's figures for where the spread or the score falls short, and its advice.
 import random
 import sitesample { Site, draw, draw_keeping }
-import ./maps { grid, seeded }
+import ./helpers { seeded }
+import ./maps { grid }
 
 fn closest_gap(sites: [Site]) -> F64 {
   var gap = F64.infinity()

@@ -1,6 +1,8 @@
-// Candidates, plans and helpers that the tests of surveys share.
+// Candidates and plans that the tests of surveys share.
 import random
-import sitesample { Candidate, StratumPlan, Survey, SurveyCandidate, SurveySite }
+import sitesample { Candidate, StratumPlan, Survey, SurveyCandidate }
+import ./helpers { surveyed }
+import ./maps { field, missing_plot }
 
 // A grid of 6 by 4, where candidates 0, 5, 10, 15 and 20 are marsh.
 pub fn park() -> List<SurveyCandidate> {
@@ -10,6 +12,12 @@ pub fn park() -> List<SurveyCandidate> {
   })
 }
 
+pub fn park_plan() -> List<StratumPlan> { plan_of([("forest", 4, 2), ("marsh", 2, 1)]) }
+
+pub fn park_survey() -> Survey { surveyed(park(), park_plan(), 1) }
+
+pub fn lake_and_pond_plan() -> List<StratumPlan> { plan_of([("lake", 3, 1), ("pond", 2, 0)]) }
+
 pub fn lake_and_pond() -> List<SurveyCandidate> {
   weights = [20.0, 4.0, 3.0, 2.0, 1.0, 7.0, 1.0]
   List.filled_by(7, at => {
@@ -18,11 +26,13 @@ pub fn lake_and_pond() -> List<SurveyCandidate> {
   })
 }
 
-// A grid of 5 by 4 in one stratum, and a candidate with neither a position nor a weight.
+// The field as one stratum, and a candidate with neither a position nor a weight.
 pub fn field_with_lost_plot() -> List<SurveyCandidate> {
-  plots =
-    List.filled_by(20, at => SurveyCandidate { stratum: "all", x: F64(at % 5), y: F64(at / 5) })
-  plots + [SurveyCandidate { stratum: "lost", x: -3.4e38, y: -3.4e38, weight: 0.0 }]
+  in_stratum("all", field()) + in_stratum("lost", [missing_plot(weight: 0.0)])
+}
+
+pub fn in_stratum(stratum: Str, plots: [Candidate]) -> List<SurveyCandidate> {
+  plots.map(plot => SurveyCandidate { stratum, x: plot.x, y: plot.y, weight: plot.weight })
 }
 
 pub fn plan_of(entries: [(Str, Int, Int)]) -> List<StratumPlan> {
@@ -59,20 +69,4 @@ pub fn only(name: Str, candidates: [SurveyCandidate]) -> List<Candidate> {
   candidates.map(each => {
     Candidate { x: each.x, y: each.y, weight: if each.stratum == name { each.weight } else { 0.0 } }
   })
-}
-
-pub fn surveyed(candidates: [SurveyCandidate], plan: [StratumPlan], seed: Int) -> Survey {
-  var rng = random.new(seed)
-  sitesample.draw_survey(candidates, plan, () => rng.float())
-}
-
-pub fn park_survey() -> Survey {
-  surveyed(park(), plan_of([("forest", 4, 2), ("marsh", 2, 1)]), 1)
-}
-
-pub fn indexes(sites: [SurveySite]) -> List<Size> { sites.map(site => site.index) }
-
-// Each stratum's score, and then the whole survey's.
-pub fn scores(survey: Survey) -> List<F64> {
-  survey.strata.map(stratum => stratum.score()) + [survey.score()]
 }

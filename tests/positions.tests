@@ -1,20 +1,16 @@
 // Checks the limit on coordinates, which keeps out the markers that stand for a missing position.
 import random
 import sitesample { Candidate, DrawError, inclusion_chances }
-import ./maps { are_near, field, indexes, seeded }
-
-fn plots_and_missing(weight: F64) -> List<Candidate> {
-  List.filled_by(20, at => Candidate { x: F64(at % 5), y: F64(at / 5) })
-    + [Candidate { x: -3.4e38, y: -3.4e38, weight }]
-}
+import ./helpers { are_near, indexes, seeded }
+import ./maps { field, missing_plot }
 
 test "a missing position is refused" {
-  expect seeded(plots_and_missing(1.0), 5, 4) fails :bad_coordinates(20)
-  expect inclusion_chances(plots_and_missing(1.0), 5) fails :bad_coordinates(20)
+  expect seeded(field() + [missing_plot(weight: 1.0)], 5, 4) fails :bad_coordinates(20)
+  expect inclusion_chances(field() + [missing_plot(weight: 1.0)], 5) fails :bad_coordinates(20)
 }
 
 test "a missing position with no weight is left out" {
-  sample = seeded(plots_and_missing(0.0), 5, 1)
+  sample = seeded(field() + [missing_plot(weight: 0.0)], 5, 1)
   expect indexes(sample.sites) == [19, 5, 7, 15, 8]
   expect sample.score().is_near(0.0326388889, 1e-9)
 }

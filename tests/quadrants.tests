@@ -3,7 +3,7 @@ import random
 import sitesample { Candidate, inclusion_chances }
 import /src/frame
 import /src/quadrants
-import ./maps { indexes, seeded }
+import ./helpers { indexes, seeded }
 
 data Plot { index: Size, x: Int, y: Int, weight: Int }
 type Terrain = scattered | crowded | clustered | north_south | east_west | diagonal

@@ -3,7 +3,8 @@ import random
 import sim
 import sitesample { Candidate, draw, draw_keeping }
 import tasks
-import ./maps { field, grid, indexes, row }
+import ./helpers { indexes }
+import ./maps { field, grid, row }
 
 fn numbers_used(candidates: [Candidate], size: Int, reserves: Int = 0, keep: [Int] = []) -> Int {
   var rng = random.new(1), used = 0

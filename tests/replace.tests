@@ -1,4 +1,5 @@
-import ./maps { are_near, field, grid, indexes, seeded }
+import ./helpers { are_near, indexes, seeded }
+import ./maps { field, grid }
 
 test "an inaccessible site gives its place to the next reserve" {
   drawn = seeded(grid(8), 3, 1, 2)

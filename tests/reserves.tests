@@ -1,5 +1,6 @@
-import sitesample { Candidate, draw }
-import ./maps { Crowded, counts_by_square, crowded, grid, indexes, row, seeded }
+import sitesample { draw }
+import ./helpers { counts_by_square, indexes, seeded }
+import ./maps { Crowded, crowded, grid, row }
 
 test "every other candidate with weight can be a reserve, once" (spots: List<Crowded>, seed: Int) {
   candidates = crowded(spots.first_items(30))

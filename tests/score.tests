@@ -1,7 +1,9 @@
 import math { tau }
 import random
 import sitesample { Candidate, inclusion_chances }
-import ./maps { Crowded, crowded, defined_score, grid, indexes, seeded }
+import ./helpers { indexes, seeded }
+import ./maps { Crowded, crowded, grid }
+import ./models { defined_score }
 
 fn plain_score(candidates: [Candidate], chosen: [Size]) -> F64 {
   defined_score(candidates, inclusion_chances(candidates, chosen.size), chosen)

@@ -3,7 +3,8 @@
 // leave these answers alone.
 import random
 import sitesample { Candidate, draw }
-import ./maps { grid, indexes, row, seeded }
+import ./helpers { indexes, seeded }
+import ./maps { grid, row }
 
 type Layout = regular | coinciding | clustered | weighted | projected
 

@@ -1,9 +1,9 @@
 import sitesample { inclusion_chances, survey_chances }
-import ./maps { are_near }
-import ./parks { lake_and_pond, only, park, plan_of, random_park }
+import ./helpers { are_near }
+import ./parks { lake_and_pond, lake_and_pond_plan, only, park, plan_of, random_park }
 
 test "each stratum's chances add up to its own size" {
-  chances = survey_chances(lake_and_pond(), plan_of([("lake", 3, 1), ("pond", 2, 0)]))
+  chances = survey_chances(lake_and_pond(), lake_and_pond_plan())
   expect are_near(chances, [1.0, 0.8, 0.6, 0.4, 0.2, 1.0, 1.0])
 }
 

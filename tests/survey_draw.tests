@@ -1,8 +1,9 @@
 import random
 import sitesample { Site, Survey, SurveyCandidate, SurveySite, draw, draw_survey }
+import ./helpers { indexes, surveyed }
 import ./parks {
-  field_with_lost_plot, indexes, lake_and_pond, only, park, park_survey, plan_of, random_park,
-  surveyed,
+  field_with_lost_plot, lake_and_pond, lake_and_pond_plan, only, park, park_survey, plan_of,
+  random_park,
 }
 
 test "each of the park's strata has its own sites and reserves" {
@@ -30,7 +31,7 @@ test "the plan's order decides which random numbers each stratum gets" {
 }
 
 test "a stratum can have uneven weights, or be taken whole" {
-  survey = surveyed(lake_and_pond(), plan_of([("lake", 3, 1), ("pond", 2, 0)]), 1)
+  survey = surveyed(lake_and_pond(), lake_and_pond_plan(), 1)
   expect indexes(survey.sites) == [3, 6, 1, 0, 5]
 }
 

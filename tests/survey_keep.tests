@@ -3,15 +3,14 @@ import sitesample {
   StratumPlan, Survey, SurveyCandidate, draw_keeping, draw_survey_keeping,
   inclusion_chances_keeping, survey_chances_keeping,
 }
-import ./maps { are_near, random_keep }
-import ./parks { indexes, lake_and_pond, only, park, plan_of, random_park, scores, surveyed }
+import ./helpers { are_near, indexes, scores, surveyed }
+import ./maps { random_keep }
+import ./parks { lake_and_pond, lake_and_pond_plan, only, park, park_plan, plan_of, random_park }
 
 fn keeping(candidates: [SurveyCandidate], plan: [StratumPlan], keep: [Int], seed: Int) -> Survey {
   var rng = random.new(seed)
   draw_survey_keeping(candidates, plan, keep, () => rng.float())
 }
-
-fn park_plan() -> List<StratumPlan> { plan_of([("forest", 4, 2), ("marsh", 2, 1)]) }
 
 test "keeping a forest plot leaves the marsh alone" {
   survey = keeping(park(), park_plan(), [23], seed: 1)
@@ -84,8 +83,8 @@ test "each stratum gets an ordinary draw that keeps its own plots" (seed: Int) {
     StratumPlan { name, size, reserves } = plan[at]
     own = only(name, candidates)
     sample = draw_keeping(own, size, reserves, by_stratum[at], () => plain_rng.float())
-    expect indexes(stratum.sites) == maps.indexes(sample.sites)
-    expect indexes(stratum.reserves) == maps.indexes(sample.reserves)
+    expect indexes(stratum.sites) == indexes(sample.sites)
+    expect indexes(stratum.reserves) == indexes(sample.reserves)
     expect stratum.score() == sample.score()
     for index, chance in inclusion_chances_keeping(own, size, by_stratum[at]) {
       chances[index] += chance
@@ -140,6 +139,6 @@ test "kept plots can only fill a stratum that has no other candidates with weigh
   expect without_luck(park(), park_plan(), [0, 5, 1, 2, 3, 4]) fails :too_many_kept_in("forest", 4)
   expect survey_chances_keeping(park(), park_plan(), [0, 5, 10]) fails :too_many_kept_in("marsh", 3)
 
-  survey = keeping(lake_and_pond(), plan_of([("lake", 3, 1), ("pond", 2, 0)]), [5, 6], seed: 1)
+  survey = keeping(lake_and_pond(), lake_and_pond_plan(), [5, 6], seed: 1)
   expect indexes(survey.sites) == [3, 6, 1, 0, 5]
 }

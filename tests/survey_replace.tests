@@ -1,6 +1,7 @@
 import random
 import sitesample { SurveySite }
-import ./parks { indexes, park_survey, random_park, surveyed }
+import ./helpers { indexes, surveyed }
+import ./parks { park_survey, random_park }
 
 test "a site is replaced from its own stratum, which never borrows" {
   var survey = park_survey()

@@ -1,8 +1,7 @@
 import sitesample { Candidate, Survey, SurveyCandidate, inclusion_chances, survey_chances }
-import ./maps { are_near, defined_score, seeded }
-import ./parks {
-  field_with_lost_plot, indexes, only, park, park_survey, plan_of, random_park, scores, surveyed,
-}
+import ./helpers { are_near, indexes, scores, seeded, surveyed }
+import ./models { defined_score }
+import ./parks { field_with_lost_plot, only, park, park_survey, plan_of, random_park }
 
 test "the park's scores follow its current sites" {
   var survey = park_survey()
@@ -14,7 +13,7 @@ test "the park's scores follow its current sites" {
 test "a survey of one stratum scores as an ordinary sample does" {
   survey = surveyed(field_with_lost_plot(), plan_of([("all", 5, 0)]), 1)
   sample = seeded(only("all", field_with_lost_plot()), 5, 1)
-  expect maps.indexes(sample.sites) == indexes(survey.sites)
+  expect indexes(sample.sites) == indexes(survey.sites)
   expect are_near(scores(survey) + [sample.score()], List.filled(3, 0.0326388889))
 }
 

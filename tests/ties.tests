@@ -1,6 +1,7 @@
 // Checks which sites share a candidate in the score.
 import sitesample { Candidate }
-import ./maps { grid, indexes, seeded }
+import ./helpers { indexes, seeded }
+import ./maps { grid }
 
 fn along_x(xs: [F64]) -> List<Candidate> { xs.map(x => Candidate { x, y: 0.0 }) }
 

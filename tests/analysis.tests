@@ -1,5 +1,5 @@
 import sitesample { inclusion_chances }
-import ./helpers { are_near, indexes, seeded, surveyed }
+import ./helpers { are_near, indexes, sample_of, survey_of }
 import ./maps { Crowded, crowded, grid, row }
 import ./models { defined_weights }
 import ./parks {
@@ -7,15 +7,15 @@ import ./parks {
 }
 
 test "sites with equal chances stand for equal numbers of candidates" {
-  expect are_near(seeded(grid(5), 10, 1).analysis_weights(), List.filled(10, 2.5))
+  expect are_near(sample_of(grid(5), size: 10, seed: 1).analysis_weights(), List.filled(10, 2.5))
 }
 
 test "each site stands for itself if every candidate with weight is a site" {
-  expect seeded(row([7.0, 0.0, 1.0]), 2, 1).analysis_weights() == [1.0, 1.0]
+  expect sample_of(row([7.0, 0.0, 1.0]), size: 2, seed: 1).analysis_weights() == [1.0, 1.0]
 }
 
 test "a certain site stands for itself, and is shared out once it's inaccessible" {
-  var sample = seeded(row([20.0, 4.0, 3.0, 2.0, 1.0]), 3, 1, 2)
+  var sample = sample_of(row([20.0, 4.0, 3.0, 2.0, 1.0]), size: 3, reserves: 2, seed: 1)
   expect indexes(sample.sites) == [3, 1, 0]
   expect are_near(sample.analysis_weights(), [19.0 / 7.0, 9.0 / 7.0, 1.0])
   expect sample.replace(0).index == 4
@@ -28,7 +28,8 @@ test "a certain site stands for itself, and is shared out once it's inaccessible
 }
 
 test "the chances are doubled as often as the replacements need" {
-  var sample = seeded(row([4.0, 4.0, 2.0, 2.0, 2.0, 2.0, 1.0, 1.0, 1.0, 1.0]), 2, 1, 6)
+  candidates = row([4.0, 4.0, 2.0, 2.0, 2.0, 2.0, 1.0, 1.0, 1.0, 1.0])
+  var sample = sample_of(candidates, size: 2, reserves: 6, seed: 1)
   expect indexes(sample.sites) == [5, 0]
   expect are_near(sample.analysis_weights(), [75.0 / 11.0, 35.0 / 11.0])
   expect sample.replace(5).index == 4
@@ -40,7 +41,7 @@ test "the chances are doubled as often as the replacements need" {
 
 // The four light candidates' chances of having been tried come to 1/2, then 3/4, and then 1.
 test "the smallest chance is doubled all the way to 1" {
-  var sample = seeded(row([1.0, 1.0] + List.filled(4, 1e-300)), 2, 1, 4)
+  var sample = sample_of(row([1.0, 1.0] + List.filled(4, 1e-300)), size: 2, reserves: 4, seed: 1)
   _ = sample.replace(sample.sites[0].index)
   for light in [4.0, 79.0 / 23.0, 3.0] {
     _ = sample.replace(sample.sites[0].index)
@@ -56,7 +57,7 @@ test "a sample's analysis weights follow their definition, through every replace
   candidates = grid(2) + crowded(spots.first_items(30))
   eligible = candidates.count(candidate => candidate.weight > 0.0)
   count = 1 + Int(size) % eligible
-  var sample = seeded(candidates, count, seed, eligible - count)
+  var sample = sample_of(candidates, size: count, reserves: eligible - count, seed: seed)
   chances = inclusion_chances(candidates, count)
   loop {
     expected = defined_weights(chances, indexes(sample.sites), sample.inaccessible.size)
@@ -67,7 +68,7 @@ test "a sample's analysis weights follow their definition, through every replace
 }
 
 test "a candidate with a tiny weight is counted in full" {
-  var sample = seeded(row([1.0, 1.0, 1e-300]), 2, 1, 1)
+  var sample = sample_of(row([1.0, 1.0, 1e-300]), size: 2, reserves: 1, seed: 1)
   expect indexes(sample.sites) == [1, 0]
   expect sample.sites.map(site => site.chance) == [1.0 - F64.epsilon(), 1.0]
   expect are_near(sample.analysis_weights(), [2.0, 1.0])
@@ -80,7 +81,8 @@ test "no candidate is lost or counted twice, however extreme the weights" {
   heavy = each(1.0, 1e15, F64.max_value())
   light = each(1.0, 1e-15, F64.from_bits(1))
   size = each(1..=5)
-  var sample = seeded(row([heavy, light, 0.0, heavy, light, 1.0]), size, 1, 5 - size)
+  var sample =
+    sample_of(row([heavy, light, 0.0, heavy, light, 1.0]), size, reserves: 5 - size, seed: 1)
   loop {
     weights = sample.analysis_weights()
     expect weights.all(weight => weight >= 1.0) and weights.sum().is_near(5.0, 1e-12)
@@ -94,7 +96,7 @@ test "a survey's analysis weights come in visiting order" {
 }
 
 test "a replacement changes the analysis weights of its own stratum" {
-  var survey = surveyed(lake_and_pond(), lake_and_pond_plan(), 1)
+  var survey = survey_of(lake_and_pond(), lake_and_pond_plan(), seed: 1)
   expect are_near(survey.analysis_weights(), [19.0 / 7.0, 1.0, 9.0 / 7.0, 1.0, 1.0])
   expect survey.replace(0).index == 4
   expected = [1745.0 / 1223.0, 1.0, 1465.0 / 1223.0, 2905.0 / 1223.0, 1.0]
@@ -102,15 +104,15 @@ test "a replacement changes the analysis weights of its own stratum" {
 }
 
 test "no site stands for a candidate that has no weight" {
-  survey = surveyed(field_with_lost_plot(), plan_of([("all", 5, 0)]), 1)
-  sample = seeded(only("all", field_with_lost_plot()), 5, 1)
+  survey = survey_of(field_with_lost_plot(), plan_of([("all", 5, 0)]), seed: 1)
+  sample = sample_of(only("all", field_with_lost_plot()), size: 5, seed: 1)
   expect are_near(survey.analysis_weights(), List.filled(5, 4.0))
   expect sample.analysis_weights() == survey.analysis_weights()
 }
 
 test "a survey's analysis weights follow their definition, through every replacement" (seed: Int) {
   (candidates, plan) = random_park(seed)
-  var survey = surveyed(candidates, plan, seed)
+  var survey = survey_of(candidates, plan, seed: seed)
   loop {
     for wanted in plan {
       var weights = List<F64>(), chosen = List<Size>()

@@ -1,5 +1,5 @@
 import sitesample { Candidate, Fraction, draw, inclusion_chances }
-import ./helpers { counts_by_square, indexes, seeded }
+import ./helpers { counts_by_square, indexes, sample_of }
 import ./maps { Crowded, crowded, grid, row }
 
 test "a sample has the requested number of distinct sites, all with weight" (
@@ -8,7 +8,7 @@ test "a sample has the requested number of distinct sites, all with weight" (
 ) {
   candidates = crowded(spots.first_items(30))
   for size in 1..=candidates.count(candidate => candidate.weight > 0.0) {
-    sites = seeded(candidates, size, seed).sites
+    sites = sample_of(candidates, size, seed: seed).sites
     chances = inclusion_chances(candidates, size)
     expect sites.size == size and Set.of(indexes(sites)).size == size
     for site in sites {
@@ -20,7 +20,7 @@ test "a sample has the requested number of distinct sites, all with weight" (
 
 test "candidates that all coincide still give distinct sites" (seed: Int) {
   candidates = List.filled(50, Candidate { x: 3.0, y: 3.0 })
-  expect Set.of(indexes(seeded(candidates, 20, seed).sites)).size == 20
+  expect Set.of(indexes(sample_of(candidates, size: 20, seed: seed).sites)).size == 20
 }
 
 test "the most extreme random numbers still give a full sample" {
@@ -33,7 +33,7 @@ test "the most extreme random numbers still give a full sample" {
 test "the most extreme coordinates still spread the sites" (seed: Int) {
   unit = each(F64.from_bits(1), 1e15 / 2.0)
   candidates = grid(4).map(each => Candidate { x: (each.x - 2.0) * unit, y: (each.y - 2.0) * unit })
-  sites = seeded(candidates, 4, seed).sites
+  sites = sample_of(candidates, size: 4, seed: seed).sites
   expect sites.map(site => (site.x < 0.0, site.y < 0.0)).sorted()
     == [(false, false), (false, true), (true, false), (true, true)]
 }
@@ -46,7 +46,7 @@ test "each site is drawn as often as its weight prescribes" {
   draws = 10_000
   var counts = [0; 9]
   for seed in 0..draws {
-    for site in seeded(candidates, 3, seed).sites { counts[site.index] += 1 }
+    for site in sample_of(candidates, size: 3, seed: seed).sites { counts[site.index] += 1 }
   }
 
   for at, chance in expected {
@@ -59,7 +59,7 @@ test "a site with a small chance is drawn that rarely" {
   candidates = row([1.0, 999.0])
   var count = 0
   for seed in 0..100_000 {
-    count += Int(seeded(candidates, 1, seed).sites[0].index == 0)
+    count += Int(sample_of(candidates, size: 1, seed: seed).sites[0].index == 0)
   }
 
   expect 60 <= count <= 140  // It should be 100, with a standard deviation of 10.
@@ -84,7 +84,7 @@ test "a chance of any size is met by exactly that share of the starts" {
 }
 
 test "equal quadrants get equal numbers of sites" (seed: Int) {
-  sites = seeded(grid(16), 16, seed).sites
+  sites = sample_of(grid(16), size: 16, seed: seed).sites
   expect counts_by_square(sites, 8.0) == List.filled(4, 4)
   expect counts_by_square(sites, 4.0) == List.filled(16, 1)
 }
@@ -97,7 +97,7 @@ test "each quadrant gets its expected number of sites, rounded up or down" (
   cells = grid(8)
   candidates = List.filled_by(64, at => Candidate { ..cells[at], weight: F64(weights[at]) + 1.0 })
   chances = inclusion_chances(candidates, 1 + size % 64)
-  chosen = indexes(seeded(candidates, 1 + size % 64, seed).sites)
+  chosen = indexes(sample_of(candidates, size: 1 + size % 64, seed: seed).sites)
   for side in [1, 2, 4] {
     var surplus = [0.0; 64]
     for at, chance in chances {
@@ -109,13 +109,13 @@ test "each quadrant gets its expected number of sites, rounded up or down" (
 }
 
 test "a draw refuses what has no sample" {
-  expect seeded(row([1.0, 0.0]), 2, 1) fails :too_few_candidates(1)
-  expect seeded(row([1.0]), 0, 1) fails :size_below_one
-  expect seeded(row([1.0, -1.0]), 1, 1) fails :bad_weight(1)
+  expect sample_of(row([1.0, 0.0]), size: 2, seed: 1) fails :too_few_candidates(1)
+  expect sample_of(row([1.0]), size: 0, seed: 1) fails :size_below_one
+  expect sample_of(row([1.0, -1.0]), size: 1, seed: 1) fails :bad_weight(1)
 }
 
 test "the first sites to visit are in different quadrants" (seed: Int) {
-  sites = seeded(grid(16), 64, seed).sites
+  sites = sample_of(grid(16), size: 64, seed: seed).sites
   expect counts_by_square(sites[..4], 8.0) == List.filled(4, 1)
   expect counts_by_square(sites[..16], 4.0) == List.filled(16, 1)
 }

@@ -1,15 +1,39 @@
 // Draws samples and surveys for the other test files, and reads their answers.
 import random
-import sitesample { Candidate, Sample, Site, StratumPlan, Survey, SurveyCandidate, SurveySite }
-
-pub fn seeded(candidates: [Candidate], size: Int, seed: Int, reserves: Int = 0) -> Sample {
-  var rng = random.new(seed)
-  sitesample.draw(candidates, size, reserves, () => rng.float())
+import sitesample {
+  Candidate, Fraction, Sample, Site, StratumPlan, Survey, SurveyCandidate, SurveySite, draw,
+  draw_keeping, draw_survey, draw_survey_keeping,
 }
 
-pub fn surveyed(candidates: [SurveyCandidate], plan: [StratumPlan], seed: Int) -> Survey {
-  var rng = random.new(seed)
-  sitesample.draw_survey(candidates, plan, () => rng.float())
+// Draws a sample with README.md's generator. It calls `draw_keeping` if it's given a list to keep,
+// even an empty one, and otherwise `draw`. With `seed: none`, using a random number panics.
+pub fn sample_of(
+  candidates: [Candidate],
+  size: Int,
+  reserves: Int = 0,
+  keep: [Int]? = none,
+  seed: Int?,
+) -> Sample {
+  var rng = seed.map(number => random.new(number))
+  plots = keep else return draw(candidates, size, reserves, () => next_random(edit rng))
+  draw_keeping(candidates, size, reserves, plots, () => next_random(edit rng))
+}
+
+// The same for a survey.
+pub fn survey_of(
+  candidates: [SurveyCandidate],
+  plan: [StratumPlan],
+  keep: [Int]? = none,
+  seed: Int?,
+) -> Survey {
+  var rng = seed.map(number => random.new(number))
+  plots = keep else return draw_survey(candidates, plan, () => next_random(edit rng))
+  draw_survey_keeping(candidates, plan, plots, () => next_random(edit rng))
+}
+
+fn next_random(edit rng: random.Rng?) -> Fraction {
+  edit seeded = rng else panic("a refusal uses no random numbers")
+  seeded.float()
 }
 
 // A site of a sample or of a survey.

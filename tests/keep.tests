@@ -1,21 +1,16 @@
 import random
-import sitesample { Candidate, Sample, draw, draw_keeping, inclusion_chances_keeping }
-import ./helpers { are_near, indexes }
+import sitesample { Candidate, draw, draw_keeping, inclusion_chances_keeping }
+import ./helpers { are_near, indexes, sample_of }
 import ./maps { Crowded, crowded, field, random_keep, row }
 import ./models { defined_score, defined_weights }
 
-fn keeping(candidates: [Candidate], size: Int, reserves: Int, keep: [Int], seed: Int) -> Sample {
-  var rng = random.new(seed)
-  draw_keeping(candidates, size, reserves, keep, () => rng.float())
-}
-
 test "keeping no plots gives the field's ordinary sample" {
-  sample = keeping(field(), 5, 2, [], seed: 1)
+  sample = sample_of(field(), size: 5, reserves: 2, keep: [], seed: 1)
   expect indexes(sample.sites) == [19, 5, 7, 15, 8] and indexes(sample.reserves) == [14, 11]
 }
 
 test "kept plots take their places in the visiting order, however they're listed" {
-  sample = keeping(field(), 5, 2, each([0, 12], [12, 0]), seed: 1)
+  sample = sample_of(field(), size: 5, reserves: 2, keep: each([0, 12], [12, 0]), seed: 1)
   expect indexes(sample.sites) == [16, 0, 12, 1, 9] and indexes(sample.reserves) == [19, 11]
   sixth = 1.0 / 6.0
   expect are_near(sample.sites.map(site => site.chance), [sixth, 1.0, 1.0, sixth, sixth])
@@ -24,7 +19,7 @@ test "kept plots take their places in the visiting order, however they're listed
 }
 
 test "an inaccessible kept plot is replaced like any other site" {
-  var sample = keeping(field(), 5, 2, [0, 12], seed: 1)
+  var sample = sample_of(field(), size: 5, reserves: 2, keep: [0, 12], seed: 1)
   expect sample.replace(12).index == 19
   expect indexes(sample.sites) == [16, 0, 19, 1, 9] and indexes(sample.inaccessible) == [12]
   (kept, other) = (104.0 / 89.0, 419.0 / 89.0)
@@ -33,7 +28,7 @@ test "an inaccessible kept plot is replaced like any other site" {
 }
 
 test "the lightest plot is kept beside one that's certain by its weight" {
-  sample = keeping(row([20.0, 4.0, 3.0, 2.0, 1.0]), 3, 1, [4], seed: 1)
+  sample = sample_of(row([20.0, 4.0, 3.0, 2.0, 1.0]), size: 3, reserves: 1, keep: [4], seed: 1)
   expect indexes(sample.sites) == [3, 4, 0] and indexes(sample.reserves) == [1]
   expect are_near(sample.analysis_weights(), [3.0, 1.0, 1.0])
   expect sample.score().is_near(32.0 / 243.0, 1e-9)
@@ -41,11 +36,11 @@ test "the lightest plot is kept beside one that's certain by its weight" {
 
 test "where candidates coincide, keeping a plot that was certain anyway can change the sample" {
   candidates = [100.0, 50.0, 1.0, 1.0].map(weight => Candidate { x: 0.0, y: 0.0, weight })
-  expect indexes(keeping(candidates, 3, 1, [], seed: 1).sites) == [1, 3, 0]
-  expect indexes(keeping(candidates, 3, 1, [1], seed: 1).sites) == [0, 3, 1]
+  expect indexes(sample_of(candidates, size: 3, reserves: 1, keep: [], seed: 1).sites) == [1, 3, 0]
+  expect indexes(sample_of(candidates, size: 3, reserves: 1, keep: [1], seed: 1).sites) == [0, 3, 1]
 
   keep = [1].first_items(each(0, 1))
-  expect indexes(keeping(candidates, 3, 1, keep, seed: 1).reserves) == [2]
+  expect indexes(sample_of(candidates, size: 3, reserves: 1, keep: keep, seed: 1).reserves) == [2]
   expect are_near(inclusion_chances_keeping(candidates, 3, keep), [1.0, 1.0, 0.5, 0.5])
 }
 
@@ -87,7 +82,7 @@ test "the score and the analysis weights use the new chances, through every repl
   size = 1 + Int(number) % eligible
   keep = random_keep(candidates, size, seed)
   chances = inclusion_chances_keeping(candidates, size, keep)
-  var sample = keeping(candidates, size, eligible - size, keep, seed)
+  var sample = sample_of(candidates, size, reserves: eligible - size, keep: keep, seed: seed)
   loop {
     expect sample.score().is_near(defined_score(candidates, chances, indexes(sample.sites)), 1e-12)
     expect sample.analysis_weights().sum().is_near(F64(eligible), 1e-12)

@@ -1,4 +1,5 @@
-import sitesample { Candidate, Sample, draw_keeping, inclusion_chances_keeping }
+import sitesample { Candidate, inclusion_chances_keeping }
+import ./helpers { sample_of }
 import ./maps { field, row }
 
 test "the chances are refused for the first listed index that's outside the candidates" {
@@ -32,20 +33,20 @@ test "a plot that's listed more than once counts once" {
   expect inclusion_chances_keeping(row([1.0, 1.0, 1.0]), 2, [1, 1, 1]) == [0.5, 1.0, 0.5]
 }
 
-fn without_luck(candidates: [Candidate], size: Int, reserves: Int, keep: [Int]) -> Sample {
-  draw_keeping(candidates, size, reserves, keep, () => panic("a refusal uses no random numbers"))
-}
-
 test "a draw is refused for its kept plots, before it uses a random number" {
-  expect without_luck(field(), 5, 0, [3, 20, -1]) fails :not_a_candidate(20)
-  expect without_luck(row([1.0, 0.0, 1.0]), 2, 0, [1]) fails :zero_weight(1)
-  expect without_luck(field(), each(1, 2), each(0, 1), [0, 12]) fails :too_many_kept(2)
+  expect sample_of(field(), size: 5, keep: [3, 20, -1], seed: none) fails :not_a_candidate(20)
+  expect sample_of(row([1.0, 0.0, 1.0]), size: 2, keep: [1], seed: none) fails :zero_weight(1)
+
+  (size, reserves) = (each(1, 2), each(0, 1))
+  expect sample_of(field(), size, reserves, keep: [0, 12], seed: none) fails :too_many_kept(2)
 }
 
 test "a draw's other refusals come first, including those for its reserves" {
   keep = [3, 20, -1]
-  expect without_luck(field(), 0, 0, keep) fails :size_below_one
-  expect without_luck(field(), 5, -1, keep) fails :negative_reserves
-  expect without_luck(field(), 5, 16, keep) fails :too_few_candidates(20)
-  expect without_luck([Candidate { x: 1e16, y: 0.0 }], 1, 0, keep) fails :bad_coordinates(0)
+  expect sample_of(field(), size: 0, keep: keep, seed: none) fails :size_below_one
+  expect sample_of(field(), size: 5, reserves: -1, keep, seed: none) fails :negative_reserves
+  expect sample_of(field(), size: 5, reserves: 16, keep, seed: none) fails :too_few_candidates(20)
+
+  too_far = Candidate { x: 1e16, y: 0.0 }
+  expect sample_of([too_far], size: 1, keep: keep, seed: none) fails :bad_coordinates(0)
 }

@@ -1,7 +1,7 @@
 // Checks README.md's figures for where the spread or the score falls short, and its advice.
 import random
-import sitesample { Site, draw, draw_keeping }
-import ./helpers { seeded }
+import sitesample { Site, draw }
+import ./helpers { sample_of }
 import ./maps { grid }
 
 fn closest_gap(sites: [Site]) -> F64 {
@@ -39,8 +39,7 @@ test "an early stop is well spread only if the replacements are left until last"
 }
 
 fn score_keeping(keep: [Int], size: Int, seed: Int) -> F64 {
-  var rng = random.new(seed)
-  draw_keeping(grid(20), size, 0, keep, () => rng.float()).score()
+  sample_of(grid(20), size, keep: keep, seed: seed).score()
 }
 
 test "kept plots along one edge score better than a well-spread sample" {
@@ -51,7 +50,7 @@ test "kept plots along one edge score better than a well-spread sample" {
 test "new sites aren't kept away from kept plots" {
   var some_kept = 0.0, none_kept = 0.0
   for seed in 0..500 {
-    earlier = seeded(grid(20), 10, 500 + seed).sites.map(site => Int(site.index))
+    earlier = sample_of(grid(20), size: 10, seed: 500 + seed).sites.map(site => Int(site.index))
     some_kept += score_keeping(earlier, size: 20, seed)
     none_kept += score_keeping([], size: 20, seed)
   }

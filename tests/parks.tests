@@ -1,7 +1,7 @@
 // Candidates and plans that the tests of surveys share.
 import random
 import sitesample { Candidate, StratumPlan, Survey, SurveyCandidate }
-import ./helpers { surveyed }
+import ./helpers { survey_of }
 import ./maps { field, missing_plot }
 
 // A grid of 6 by 4, where candidates 0, 5, 10, 15 and 20 are marsh.
@@ -14,7 +14,7 @@ pub fn park() -> List<SurveyCandidate> {
 
 pub fn park_plan() -> List<StratumPlan> { plan_of([("forest", 4, 2), ("marsh", 2, 1)]) }
 
-pub fn park_survey() -> Survey { surveyed(park(), park_plan(), 1) }
+pub fn park_survey() -> Survey { survey_of(park(), park_plan(), seed: 1) }
 
 pub fn lake_and_pond_plan() -> List<StratumPlan> { plan_of([("lake", 3, 1), ("pond", 2, 0)]) }
 

@@ -1,16 +1,17 @@
 // Checks the limit on coordinates, which keeps out the markers that stand for a missing position.
 import random
 import sitesample { Candidate, DrawError, inclusion_chances }
-import ./helpers { are_near, indexes, seeded }
+import ./helpers { are_near, indexes, sample_of }
 import ./maps { field, missing_plot }
 
 test "a missing position is refused" {
-  expect seeded(field() + [missing_plot(weight: 1.0)], 5, 4) fails :bad_coordinates(20)
-  expect inclusion_chances(field() + [missing_plot(weight: 1.0)], 5) fails :bad_coordinates(20)
+  candidates = field() + [missing_plot(weight: 1.0)]
+  expect sample_of(candidates, size: 5, seed: 4) fails :bad_coordinates(20)
+  expect inclusion_chances(candidates, 5) fails :bad_coordinates(20)
 }
 
 test "a missing position with no weight is left out" {
-  sample = seeded(field() + [missing_plot(weight: 0.0)], 5, 1)
+  sample = sample_of(field() + [missing_plot(weight: 0.0)], size: 5, seed: 1)
   expect indexes(sample.sites) == [19, 5, 7, 15, 8]
   expect sample.score().is_near(0.0326388889, 1e-9)
 }
@@ -18,18 +19,18 @@ test "a missing position with no weight is left out" {
 test "a marker inside the limit is taken as a real place" {
   var candidates = field()
   candidates[19] = Candidate { x: -9999.0, y: -9999.0 }
-  sites = seeded(candidates, 5, 0).sites
+  sites = sample_of(candidates, size: 5, seed: 0).sites
   expect indexes(sites) == [3, 7, 0, 15, 19]
   expect are_near(sites.map(site => site.chance), List.filled(5, 0.25))
 }
 
 test "a coordinate may be at the limit, but not beyond it" {
   origin = Candidate { x: 0.0, y: 0.0 }
-  sample = seeded([origin, Candidate { x: 1e15, y: -1e15 }], 2, 1)
+  sample = sample_of([origin, Candidate { x: 1e15, y: -1e15 }], size: 2, seed: 1)
   expect indexes(sample.sites).sorted() == [0, 1] and sample.score() == 0.0
 
   beyond = Candidate { x: 0.0, y: -1_000_000_000_000_001.0 }
-  expect seeded([origin, beyond], 2, 1) fails :bad_coordinates(1)
+  expect sample_of([origin, beyond], size: 2, seed: 1) fails :bad_coordinates(1)
 }
 
 fn far_and_tiny(far: F64) -> List<Candidate> {
@@ -37,9 +38,9 @@ fn far_and_tiny(far: F64) -> List<Candidate> {
 }
 
 test "a map is refused if its largest coordinate would blur its smallest" {
-  expect seeded(far_and_tiny(1e308), 3, 1) fails :bad_coordinates(0)
+  expect sample_of(far_and_tiny(1e308), size: 3, seed: 1) fails :bad_coordinates(0)
 
-  sample = seeded(far_and_tiny(1e15), 3, 1)
+  sample = sample_of(far_and_tiny(1e15), size: 3, seed: 1)
   expect indexes(sample.sites).sorted() == [0, 1, 4] and sample.score().is_near(0.08, 1e-9)
 }
 
@@ -77,10 +78,10 @@ test "the first bad candidate is reported, and a map with none is drawn" (seed: 
     }) + [Candidate { x: 1.0, y: 1.0 }]
 
     if plain_refusal(candidates) is some(error) {
-      expect seeded(candidates, 1, seed) fails error
+      expect sample_of(candidates, size: 1, seed: seed) fails DrawError(reason) and reason == error
       expect inclusion_chances(candidates, 1) fails error
     } else {
-      expect seeded(candidates, 1, seed) succeeds
+      expect sample_of(candidates, size: 1, seed: seed) succeeds
       expect inclusion_chances(candidates, 1) succeeds
     }
   }

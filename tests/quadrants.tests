@@ -3,7 +3,7 @@ import random
 import sitesample { Candidate, inclusion_chances }
 import /src/frame
 import /src/quadrants
-import ./helpers { indexes, seeded }
+import ./helpers { indexes, sample_of }
 
 data Plot { index: Size, x: Int, y: Int, weight: Int }
 type Terrain = scattered | crowded | clustered | north_south | east_west | diagonal
@@ -69,7 +69,7 @@ test "each quadrant of an irregular map gets its share, rounded up or down" (
   eligible = plots.filter(plot => plot.weight > 0)
   wanted = 1 + Int(size) % eligible.size
   chances = inclusion_chances(as_candidates(plots), wanted)
-  chosen = Set.of(indexes(seeded(as_candidates(plots), wanted, seed).sites))
+  chosen = Set.of(indexes(sample_of(as_candidates(plots), size: wanted, seed: seed).sites))
   for quadrant in plain_quadrants(eligible) {
     share = quadrant.sum(index => chances[index])
     expect share.floor() <= F64(quadrant.count(index => chosen.has(index))) <= share.ceil()

@@ -1,7 +1,7 @@
 import math { tau }
 import random
 import sitesample { Candidate, inclusion_chances }
-import ./helpers { indexes, seeded }
+import ./helpers { indexes, sample_of }
 import ./maps { Crowded, crowded, grid }
 import ./models { defined_score }
 
@@ -17,7 +17,7 @@ test "the score follows its definition, through every replacement" (
   candidates = grid(2) + crowded(spots.first_items(30))
   eligible = candidates.count(candidate => candidate.weight > 0.0)
   count = 1 + Int(size) % eligible
-  var sample = seeded(candidates, count, seed, eligible - count)
+  var sample = sample_of(candidates, size: count, reserves: eligible - count, seed: seed)
   loop {
     expect sample.score().is_near(plain_score(candidates, indexes(sample.sites)), 1e-12)
     if sample.reserves.is_empty() { break }
@@ -25,12 +25,15 @@ test "the score follows its definition, through every replacement" (
   }
 }
 
-test "a sample of every candidate is perfect" { expect seeded(grid(5), 25, 1).score() == 0.0 }
+test "a sample of every candidate is perfect" {
+  expect sample_of(grid(5), size: 25, seed: 1).score() == 0.0
+}
 
 test "the map's unit changes neither the sites nor the score" (seed: Int) {
   unit = each(F64.from_bits(1), 0.25, F64(2).powi(47))
-  plain = seeded(grid(6), 5, seed)
-  scaled = seeded(grid(6).map(each => Candidate { x: each.x * unit, y: each.y * unit }), 5, seed)
+  plain = sample_of(grid(6), size: 5, seed: seed)
+  candidates = grid(6).map(each => Candidate { x: each.x * unit, y: each.y * unit })
+  scaled = sample_of(candidates, size: 5, seed: seed)
   expect indexes(scaled.sites) == indexes(plain.sites) and scaled.score() == plain.score()
 }
 
@@ -42,8 +45,8 @@ fn placed(candidates: [Candidate], x: F64, y: F64, spacing: F64) -> List<Candida
 test "where the map lies changes neither the sites nor the score" (seed: Int) {
   (x, y) = (each(-500_000.0, -90.0, 0.0, 500_000.0), each(-4_000_000.0, -90.0, 0.0, 4_000_000.0))
   candidates = placed(grid(6), x, y, 30.0)
-  plain = seeded(grid(6), 5, seed)
-  moved = seeded(candidates, 5, seed)
+  plain = sample_of(grid(6), size: 5, seed: seed)
+  moved = sample_of(candidates, size: 5, seed: seed)
   expect indexes(moved.sites) == indexes(plain.sites) and moved.score() == plain.score()
   expect moved.score().is_near(plain_score(candidates, indexes(moved.sites)), 1e-12)
 }
@@ -61,7 +64,8 @@ test "a grid's ties hold in any unit, from any origin and at any angle" (seed: I
     y: each.x * angle.sin() + each.y * angle.cos(),
   })
 
-  sample = seeded(placed(turned, origin, origin * rng.float(), spacing), rng.between(2, 20), seed)
+  candidates = placed(turned, origin, origin * rng.float(), spacing)
+  sample = sample_of(candidates, size: rng.between(2, 20), seed: seed)
   expect sample.score().is_near(plain_score(plain, indexes(sample.sites)), 1e-12)
 }
 
@@ -77,7 +81,7 @@ test "the score follows its definition where distances nearly tie" (seed: Int) {
   })
 
   candidates = placed(moved, 0.0, 0.0, unit) + [Candidate { x: each(3e6 * unit, 1e15), y: 0.0 }]
-  sample = seeded(candidates, rng.between(2, 60), seed)
+  sample = sample_of(candidates, size: rng.between(2, 60), seed: seed)
   expect sample.score().is_near(plain_score(candidates, indexes(sample.sites)), 1e-12)
 }
 
@@ -85,14 +89,14 @@ test "a transect along an axis is scored by its definition, in each direction" (
   (east, north) = each((0.0, 1.0), (0.0, -1.0), (1.0, 0.0), (-1.0, 0.0))
   candidates =
     List.filled_by(100, at => Candidate { x: east * 1e4 * F64(at), y: north * 1e4 * F64(at) })
-  sample = seeded(candidates, 7, seed)
+  sample = sample_of(candidates, size: 7, seed: seed)
   expect sample.score().is_near(plain_score(candidates, indexes(sample.sites)), 1e-12)
 }
 
 test "a distant outlier doesn't blur the score of the other sites" (seed: Int) {
   far = each(-1e15, 1e15)
   candidates = placed(grid(6), 0.0, 0.0, 1e-235) + [Candidate { x: far, y: far }]
-  sample = seeded(candidates, 5, seed)
+  sample = sample_of(candidates, size: 5, seed: seed)
   expect sample.score().is_near(plain_score(candidates, indexes(sample.sites)), 1e-12)
 }
 
@@ -101,7 +105,7 @@ test "a distant outlier doesn't blur the score of the other sites" (seed: Int) {
 test "a candidate at the largest coordinates leaves the others' distances apart" (seed: Int) {
   spacing = F64(1).ldexp(each(-974, -987, -994, -1074))
   candidates = placed(grid(6), 0.0, 0.0, spacing) + [Candidate { x: -1e15, y: -1e15 }]
-  sample = seeded(candidates, 5, seed)
+  sample = sample_of(candidates, size: 5, seed: seed)
   expect sample.score().is_near(plain_score(candidates, indexes(sample.sites)), 1e-12)
 }
 
@@ -109,8 +113,8 @@ test "a candidate with no weight affects neither the sites nor the score" (seed:
   unused =
     each(Candidate { x: 2.5, y: 2.5, weight: 0.0 }, Candidate { x: -1e308, y: 9.0, weight: 0.0 })
   candidates = placed(grid(6), 0.0, 0.0, F64(2).powi(-200))
-  plain = seeded(candidates, 5, seed, 9)
-  padded = seeded(candidates + [unused], 5, seed, 9)
+  plain = sample_of(candidates, size: 5, reserves: 9, seed: seed)
+  padded = sample_of(candidates + [unused], size: 5, reserves: 9, seed: seed)
   expect padded.sites == plain.sites and padded.reserves == plain.reserves
   expect padded.score() == plain.score()
 }
@@ -121,8 +125,8 @@ test "samples are much more even than simple random ones" {
   all = List.filled_by(400, at => Size(at))
   var balanced = 0.0, extended = 0.0, simple = 0.0
   for seed in 0..30 {
-    balanced += seeded(candidates, 20, seed).score()
-    smaller = seeded(candidates, 13, seed, 7)
+    balanced += sample_of(candidates, size: 20, seed: seed).score()
+    smaller = sample_of(candidates, size: 13, reserves: 7, seed: seed)
     extended += plain_score(candidates, indexes(smaller.sites + smaller.reserves))
     simple += plain_score(candidates, rng.sample(all, 20))
   }

@@ -3,7 +3,7 @@
 // leave these answers alone.
 import random
 import sitesample { Candidate, draw }
-import ./helpers { indexes, seeded }
+import ./helpers { indexes, sample_of }
 import ./maps { grid, row }
 
 type Layout = regular | coinciding | clustered | weighted | projected
@@ -29,7 +29,8 @@ fn candidates_for(layout: Layout) -> List<Candidate> {
 // The three main sites, and then every reserve, which takes several rounds.
 fn whole_survey(layout: Layout, seed: Int) -> List<Size> {
   candidates = candidates_for(layout)
-  sample = seeded(candidates, 3, seed, candidates.count(each => each.weight > 0.0) - 3)
+  eligible = candidates.count(each => each.weight > 0.0)
+  sample = sample_of(candidates, size: 3, reserves: eligible - 3, seed: seed)
   indexes(sample.sites + sample.reserves)
 }
 
@@ -85,10 +86,10 @@ test "seeds give the same in decimal units, and at the smallest and largest coor
 
 test "a survey that ran out of reserves is picked up where it was left" (seed: Int) {
   candidates = candidates_for(each(Layout.all))
-  var first = seeded(candidates, 3, seed, 4)
+  var first = sample_of(candidates, size: 3, reserves: 4, seed: seed)
   for at in [2, 0, 2, 1] { _ = first.replace(first.sites[at].index) }
 
-  var later = seeded(candidates, 3, seed, 7)
+  var later = sample_of(candidates, size: 3, reserves: 7, seed: seed)
   unused = copy later.reserves[4..]
   for site in first.inaccessible { _ = later.replace(site.index) }
   expect later.sites == first.sites and later.inaccessible == first.inaccessible

@@ -1,6 +1,6 @@
 import random
-import sitesample { Site, Survey, SurveyCandidate, SurveySite, draw, draw_survey }
-import ./helpers { indexes, surveyed }
+import sitesample { Site, SurveyCandidate, SurveyError, SurveySite, draw, draw_survey }
+import ./helpers { indexes, survey_of }
 import ./parks {
   field_with_lost_plot, lake_and_pond, lake_and_pond_plan, only, park, park_survey, plan_of,
   random_park,
@@ -18,25 +18,25 @@ test "each of the park's strata has its own sites and reserves" {
 }
 
 test "a larger forest sample leaves the marsh's sites alone" {
-  survey = surveyed(park(), plan_of([("forest", 6, 5), ("marsh", 2, 3)]), 1)
+  survey = survey_of(park(), plan_of([("forest", 6, 5), ("marsh", 2, 3)]), seed: 1)
   expect indexes(survey.sites) == [16, 13, 7, 0, 23, 14, 19, 15]
   expect indexes(survey.strata[1].reserves) == [10, 20, 5]
 }
 
 test "the plan's order decides which random numbers each stratum gets" {
-  survey = surveyed(park(), plan_of([("marsh", 2, 1), ("forest", 4, 2)]), 1)
+  survey = survey_of(park(), plan_of([("marsh", 2, 1), ("forest", 4, 2)]), seed: 1)
   [marsh, forest] = survey.strata else panic("the plan has two strata")
   expect indexes(survey.sites) == [8, 0, 22, 17, 5, 1]
   expect indexes(marsh.reserves) == [20] and indexes(forest.reserves) == [19, 23]
 }
 
 test "a stratum can have uneven weights, or be taken whole" {
-  survey = surveyed(lake_and_pond(), lake_and_pond_plan(), 1)
+  survey = survey_of(lake_and_pond(), lake_and_pond_plan(), seed: 1)
   expect indexes(survey.sites) == [3, 6, 1, 0, 5]
 }
 
 test "a candidate with no weight may have any stratum" {
-  survey = surveyed(field_with_lost_plot(), plan_of([("all", 5, 0)]), 1)
+  survey = survey_of(field_with_lost_plot(), plan_of([("all", 5, 0)]), seed: 1)
   expect indexes(survey.sites) == [19, 5, 7, 15, 8]
 }
 
@@ -48,7 +48,7 @@ test "the strata's turns depend only on their sizes" (seed: Int) {
     y: 0.0,
   })
 
-  survey = surveyed(candidates, plan_of([("A", a, 0), ("B", b, 1), ("C", c, 2)]), seed)
+  survey = survey_of(candidates, plan_of([("A", a, 0), ("B", b, 1), ("C", c, 2)]), seed: seed)
   expect survey.sites.map(site => site.stratum).join("") == expected
 }
 
@@ -81,53 +81,49 @@ test "each stratum gets an ordinary draw from the next random numbers" (seed: In
 
 test "changing one stratum's size or reserves moves no other's sites" (seed: Int) {
   (candidates, plan) = random_park(seed)
-  before = surveyed(candidates, plan, seed).strata
+  before = survey_of(candidates, plan, seed: seed).strata
   for changed, wanted in plan {
     var other_plan = copy plan
     other_plan[changed].size = wanted.reserves + 1
     other_plan[changed].reserves = (wanted.size - 1) / 2
-    for at, stratum in surveyed(candidates, other_plan, seed).strata {
+    for at, stratum in survey_of(candidates, other_plan, seed: seed).strata {
       if at == changed { continue }
       expect stratum.sites == before[at].sites and stratum.reserves == before[at].reserves
     }
   }
 }
 
-fn without_luck(candidates: [SurveyCandidate], entries: [(Str, Int, Int)]) -> Survey {
-  draw_survey(candidates, plan_of(entries), () => panic("a refusal uses no random numbers"))
-}
-
 test "a bad plan is refused for its first fault, before any stratum is drawn" {
-  expect without_luck(park(), []) fails :empty_plan
-  expect without_luck(park(), [("forest", 4, 0), ("forest", 0, 0)]) fails :repeated_stratum(
-    "forest"
-  )
-  expect without_luck(park(), [("forest", 0, 0), ("Marsh", 2, 0)]) fails :unknown_stratum(0)
-  expect without_luck(park(), [("forest", 4, 0), ("marsh", 4, 2)]) fails :bad_stratum(
-    "marsh",
-    :too_few_candidates(5),
-  )
-  expect without_luck(park(), [("forest", 4, -1), ("marsh", 0, 0)]) fails :bad_stratum(
-    "forest",
-    :negative_reserves,
-  )
+  expect survey_of(park(), [], seed: none) fails :empty_plan
 
-  with_dune = [("forest", 4, 0), ("marsh", 2, 0), ("dune", 1, 0)]
-  expect without_luck(park(), with_dune) fails :bad_stratum("dune", :too_few_candidates(0))
-  expect without_luck([], with_dune) fails :bad_stratum("forest", :too_few_candidates(0))
+  repeated = plan_of([("forest", 4, 0), ("forest", 0, 0)])
+  expect survey_of(park(), repeated, seed: none) fails :repeated_stratum("forest")
+
+  misspelled = plan_of([("forest", 0, 0), ("Marsh", 2, 0)])
+  expect survey_of(park(), misspelled, seed: none) fails :unknown_stratum(0)
+
+  greedy = plan_of([("forest", 4, 0), ("marsh", 4, 2)])
+  expect survey_of(park(), greedy, seed: none) fails :bad_stratum("marsh", :too_few_candidates(5))
+
+  both_bad = plan_of([("forest", 4, -1), ("marsh", 0, 0)])
+  expect survey_of(park(), both_bad, seed: none) fails :bad_stratum("forest", :negative_reserves)
+
+  with_dune = plan_of([("forest", 4, 0), ("marsh", 2, 0), ("dune", 1, 0)])
+  expect survey_of(park(), with_dune, seed: none) fails :bad_stratum("dune", :too_few_candidates(0))
+  expect survey_of([], with_dune, seed: none) fails :bad_stratum("forest", :too_few_candidates(0))
 }
 
 test "the repeated name is the first to come up a second time" {
-  entries = [("a", 1, 0), ("b", 1, 0), ("b", 1, 0), ("a", 1, 0)]
-  expect without_luck(park(), entries) fails :repeated_stratum("b")
+  plan = plan_of([("a", 1, 0), ("b", 1, 0), ("b", 1, 0), ("a", 1, 0)])
+  expect survey_of(park(), plan, seed: none) fails :repeated_stratum("b")
 }
 
 test "a stratum is refused for the reason that an ordinary draw gives" {
   size = each(Int.min_value(), 0, 1, 5, 6, Int.max_value())
   reserves = each(Int.min_value(), -1, 0, 4, 5, Int.max_value())
-  entries = [("forest", 4, 0), ("marsh", size, reserves)]
+  plan = plan_of([("forest", 4, 0), ("marsh", size, reserves)])
   _ = draw(only("marsh", park()), size, reserves, () => 0.5) catch reason {
-    _ = without_luck(park(), entries) catch error {
+    _ = survey_of(park(), plan, seed: none) catch SurveyError(error) {
       expect error == :bad_stratum("marsh", reason)
       return
     }
@@ -135,31 +131,31 @@ test "a stratum is refused for the reason that an ordinary draw gives" {
     panic("the survey should be refused too")
   }
 
-  expect surveyed(park(), plan_of(entries), 1).sites.size == 4 + size
+  expect survey_of(park(), plan, seed: 1).sites.size == 4 + size
 }
 
 test "the first bad candidate in the whole list is refused, after the names and before the sizes" {
   var candidates = park()
   candidates[5].weight = -1.0
   candidates[7].x = 1e16
-  entries = [("forest", each(4, 0), 2), ("marsh", 2, 1)]
-  expect without_luck(candidates, entries) fails :bad_candidate(:bad_weight(5))
-  expect without_luck(candidates, [entries[1], entries[1]]) fails :repeated_stratum("marsh")
+  plan = plan_of([("forest", each(4, 0), 2), ("marsh", 2, 1)])
+  expect survey_of(candidates, plan, seed: none) fails :bad_candidate(:bad_weight(5))
+  expect survey_of(candidates, [plan[1], plan[1]], seed: none) fails :repeated_stratum("marsh")
 
   candidates[6].stratum = "dune"
-  expect without_luck(candidates, entries) fails :bad_candidate(:bad_weight(5))
+  expect survey_of(candidates, plan, seed: none) fails :bad_candidate(:bad_weight(5))
   candidates[5].weight = 1.0
-  expect without_luck(candidates, entries) fails :unknown_stratum(6)
+  expect survey_of(candidates, plan, seed: none) fails :unknown_stratum(6)
 }
 
 test "a candidate's coordinates and weight are refused before its stratum" {
-  entries = [("forest", 1, 0)]
+  plan = plan_of([("forest", 1, 0)])
   stray = SurveyCandidate { stratum: "dune", x: 1e16, y: 0.0 }
-  expect without_luck([stray], entries) fails :bad_candidate(:bad_coordinates(0))
+  expect survey_of([stray], plan, seed: none) fails :bad_candidate(:bad_coordinates(0))
 
   heavy = SurveyCandidate { ..stray, x: 0.0, weight: each(-1.0, F64.infinity(), 0.0 / 0.0) }
-  expect without_luck([heavy], entries) fails :bad_candidate(:bad_weight(0))
+  expect survey_of([heavy], plan, seed: none) fails :bad_candidate(:bad_weight(0))
 
   nowhere = SurveyCandidate { ..stray, x: F64.infinity(), weight: 0.0 }
-  expect without_luck([nowhere], entries) fails :bad_candidate(:bad_coordinates(0))
+  expect survey_of([nowhere], plan, seed: none) fails :bad_candidate(:bad_coordinates(0))
 }

@@ -1,6 +1,6 @@
 import random
 import sitesample { SurveySite }
-import ./helpers { indexes, surveyed }
+import ./helpers { indexes, survey_of }
 import ./parks { park_survey, random_park }
 
 test "a site is replaced from its own stratum, which never borrows" {
@@ -26,7 +26,7 @@ test "a replacement in a survey can be replaced, but the site that it replaced c
 
 test "a survey agrees with plain lists, through any reports of inaccessible sites" (seed: Int) {
   (candidates, plan) = random_park(seed)
-  var survey = surveyed(candidates, plan, seed), rng = random.new(seed)
+  var survey = survey_of(candidates, plan, seed: seed), rng = random.new(seed)
   var sites = copy survey.sites, reserves = survey.strata.flat_map(stratum => stratum.reserves)
   var inaccessible = List<SurveySite>()
   for _ in 0..40 {

@@ -1,5 +1,5 @@
 import sitesample { Candidate, Survey, SurveyCandidate, inclusion_chances, survey_chances }
-import ./helpers { are_near, indexes, scores, seeded, surveyed }
+import ./helpers { are_near, indexes, sample_of, scores, survey_of }
 import ./models { defined_score }
 import ./parks { field_with_lost_plot, only, park, park_survey, plan_of, random_park }
 
@@ -11,8 +11,8 @@ test "the park's scores follow its current sites" {
 }
 
 test "a survey of one stratum scores as an ordinary sample does" {
-  survey = surveyed(field_with_lost_plot(), plan_of([("all", 5, 0)]), 1)
-  sample = seeded(only("all", field_with_lost_plot()), 5, 1)
+  survey = survey_of(field_with_lost_plot(), plan_of([("all", 5, 0)]), seed: 1)
+  sample = sample_of(only("all", field_with_lost_plot()), size: 5, seed: 1)
   expect indexes(sample.sites) == indexes(survey.sites)
   expect are_near(scores(survey) + [sample.score()], List.filled(3, 0.0326388889))
 }
@@ -30,7 +30,7 @@ fn expect_defined_scores(survey: Survey, candidates: [SurveyCandidate], chances:
 test "a survey's scores follow their definition, through every replacement" (seed: Int) {
   (candidates, plan) = random_park(seed)
   chances = survey_chances(candidates, plan)
-  var survey = surveyed(candidates, plan, seed)
+  var survey = survey_of(candidates, plan, seed: seed)
   expect_defined_scores(survey, candidates, chances)
   for at, wanted in plan {
     for used in 0..wanted.reserves {
@@ -50,7 +50,7 @@ test "strata whose maps differ greatly in scale are scored on one map" (seed: In
 
   plan = plan_of([("forest", 4, 0), ("marsh", 2, 0)])
   expect_defined_scores(
-    surveyed(candidates, plan, seed),
+    survey_of(candidates, plan, seed: seed),
     candidates,
     survey_chances(candidates, plan),
   )

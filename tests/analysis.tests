@@ -1,5 +1,7 @@
 import sitesample { inclusion_chances }
-import ./helpers { are_near, indexes, sample_of, survey_of }
+import ./helpers {
+  are_near, indexes, sample_of, survey_of, through_replacements, through_survey_replacements,
+}
 import ./maps { Crowded, crowded, grid, row }
 import ./models { defined_weights }
 import ./parks {
@@ -57,13 +59,11 @@ test "a sample's analysis weights follow their definition, through every replace
   candidates = grid(2) + crowded(spots.first_items(30))
   eligible = candidates.count(candidate => candidate.weight > 0.0)
   count = 1 + Int(size) % eligible
-  var sample = sample_of(candidates, size: count, reserves: eligible - count, seed: seed)
+  drawn = sample_of(candidates, size: count, reserves: eligible - count, seed: seed)
   chances = inclusion_chances(candidates, count)
-  loop {
+  for sample in through_replacements(drawn) {
     expected = defined_weights(chances, indexes(sample.sites), sample.inaccessible.size)
     expect are_near(sample.analysis_weights(), expected)
-    if sample.reserves.is_empty() { break }
-    _ = sample.replace(sample.sites[sample.reserves.size % count].index)
   }
 }
 
@@ -81,13 +81,10 @@ test "no candidate is lost or counted twice, however extreme the weights" {
   heavy = each(1.0, 1e15, F64.max_value())
   light = each(1.0, 1e-15, F64.from_bits(1))
   size = each(1..=5)
-  var sample =
-    sample_of(row([heavy, light, 0.0, heavy, light, 1.0]), size, reserves: 5 - size, seed: 1)
-  loop {
+  drawn = sample_of(row([heavy, light, 0.0, heavy, light, 1.0]), size, reserves: 5 - size, seed: 1)
+  for sample in through_replacements(drawn) {
     weights = sample.analysis_weights()
     expect weights.all(weight => weight >= 1.0) and weights.sum().is_near(5.0, 1e-12)
-    if sample.reserves.is_empty() { break }
-    _ = sample.replace(sample.sites[sample.reserves.size % size].index)
   }
 }
 
@@ -112,8 +109,8 @@ test "no site stands for a candidate that has no weight" {
 
 test "a survey's analysis weights follow their definition, through every replacement" (seed: Int) {
   (candidates, plan) = random_park(seed)
-  var survey = survey_of(candidates, plan, seed: seed)
-  loop {
+  stages = through_survey_replacements(survey_of(candidates, plan, seed: seed))
+  for stage, survey in stages {
     for wanted in plan {
       var weights = List<F64>(), chosen = List<Size>()
       for place, weight in survey.analysis_weights() {
@@ -129,11 +126,11 @@ test "a survey's analysis weights follow their definition, through every replace
       expect weights.all(weight => weight >= 1.0) and weights.sum().is_near(F64(with_weight), 1e-12)
     }
 
-    stratum = survey.strata.first_where(each => each.reserves.size > 0) else break
-    before = survey.analysis_weights()
-    _ = survey.replace(stratum.sites[stratum.reserves.size % stratum.sites.size].index)
+    // The latest replacement changed no other stratum's weights.
+    lost = survey.inaccessible.last() else continue
+    before = stages[stage - 1].analysis_weights()
     for place, weight in survey.analysis_weights() {
-      expect survey.sites[place].stratum == stratum.name or weight == before[place]
+      expect survey.sites[place].stratum == lost.stratum or weight == before[place]
     }
   }
 }

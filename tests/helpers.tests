@@ -36,6 +36,28 @@ fn next_random(edit rng: random.Rng?) -> Fraction {
   seeded.float()
 }
 
+// Returns the sample as it is, and then after each replacement until its reserves run out.
+pub fn through_replacements(take sample: Sample) -> List<Sample> {
+  var stages: List<Sample> = [sample]
+  while sample.reserves.size > 0 {
+    _ = sample.replace(sample.sites[sample.reserves.size % sample.sites.size].index)
+    stages.push(sample)
+  }
+
+  stages
+}
+
+// The same for a survey, one stratum after another.
+pub fn through_survey_replacements(take survey: Survey) -> List<Survey> {
+  var stages: List<Survey> = [survey]
+  while survey.strata.first_where(each => each.reserves.size > 0) is some(stratum) {
+    _ = survey.replace(stratum.sites[stratum.reserves.size % stratum.sites.size].index)
+    stages.push(survey)
+  }
+
+  stages
+}
+
 // A site of a sample or of a survey.
 pub trait Chosen { candidate(self) -> Size }
 

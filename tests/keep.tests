@@ -1,6 +1,6 @@
 import random
 import sitesample { Candidate, draw, draw_keeping, inclusion_chances_keeping }
-import ./helpers { are_near, indexes, sample_of }
+import ./helpers { are_near, indexes, sample_of, through_replacements }
 import ./maps { Crowded, crowded, field, random_keep, row }
 import ./models { defined_score, defined_weights }
 
@@ -82,13 +82,11 @@ test "the score and the analysis weights use the new chances, through every repl
   size = 1 + Int(number) % eligible
   keep = random_keep(candidates, size, seed)
   chances = inclusion_chances_keeping(candidates, size, keep)
-  var sample = sample_of(candidates, size, reserves: eligible - size, keep: keep, seed: seed)
-  loop {
+  drawn = sample_of(candidates, size, reserves: eligible - size, keep: keep, seed: seed)
+  for sample in through_replacements(drawn) {
     expect sample.score().is_near(defined_score(candidates, chances, indexes(sample.sites)), 1e-12)
     expect sample.analysis_weights().sum().is_near(F64(eligible), 1e-12)
     expected = defined_weights(chances, indexes(sample.sites), sample.inaccessible.size)
     expect are_near(sample.analysis_weights(), expected)
-    if sample.reserves.is_empty() { break }
-    _ = sample.replace(sample.sites[sample.reserves.size % size].index)
   }
 }

@@ -1,7 +1,7 @@
 import math { tau }
 import random
 import sitesample { Candidate, inclusion_chances }
-import ./helpers { indexes, sample_of }
+import ./helpers { indexes, sample_of, through_replacements }
 import ./maps { Crowded, crowded, grid }
 import ./models { defined_score }
 
@@ -17,11 +17,9 @@ test "the score follows its definition, through every replacement" (
   candidates = grid(2) + crowded(spots.first_items(30))
   eligible = candidates.count(candidate => candidate.weight > 0.0)
   count = 1 + Int(size) % eligible
-  var sample = sample_of(candidates, size: count, reserves: eligible - count, seed: seed)
-  loop {
+  drawn = sample_of(candidates, size: count, reserves: eligible - count, seed: seed)
+  for sample in through_replacements(drawn) {
     expect sample.score().is_near(plain_score(candidates, indexes(sample.sites)), 1e-12)
-    if sample.reserves.is_empty() { break }
-    _ = sample.replace(sample.sites[sample.reserves.size % count].index)
   }
 }
 

@@ -1,5 +1,5 @@
 import sitesample { Candidate, Survey, SurveyCandidate, inclusion_chances, survey_chances }
-import ./helpers { are_near, indexes, sample_of, scores, survey_of }
+import ./helpers { are_near, indexes, sample_of, scores, survey_of, through_survey_replacements }
 import ./models { defined_score }
 import ./parks { field_with_lost_plot, only, park, park_survey, plan_of, random_park }
 
@@ -30,13 +30,8 @@ fn expect_defined_scores(survey: Survey, candidates: [SurveyCandidate], chances:
 test "a survey's scores follow their definition, through every replacement" (seed: Int) {
   (candidates, plan) = random_park(seed)
   chances = survey_chances(candidates, plan)
-  var survey = survey_of(candidates, plan, seed: seed)
-  expect_defined_scores(survey, candidates, chances)
-  for at, wanted in plan {
-    for used in 0..wanted.reserves {
-      _ = survey.replace(survey.strata[at].sites[used % wanted.size].index)
-      expect_defined_scores(survey, candidates, chances)
-    }
+  for survey in through_survey_replacements(survey_of(candidates, plan, seed: seed)) {
+    expect_defined_scores(survey, candidates, chances)
   }
 }
 

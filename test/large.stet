@@ -2,6 +2,7 @@
 import math { tau }
 import random
 import sitesample { Candidate }
+import ./checks { check }
 
 const count = 1_000_000
 
@@ -17,10 +18,6 @@ fn candidate(shape: Shape, at: Int, edit rng: random.Rng) -> Candidate {
     :with_outlier => if at == 0 { Candidate { x: -1e15, y: 1e15 } } else { Candidate { x, y } }
     :skewed_weights => Candidate { x, y, weight: (1200.0 * rng.float() - 600.0).exp() }
   }
-}
-
-fn check(is_true: Bool, rule: Str) {
-  if not is_true { panic("broken rule: {rule}") }
 }
 
 fn try_sample(shape: Shape, size: Size) {

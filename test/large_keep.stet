@@ -2,14 +2,10 @@
 // about a second. Work that grew with kept plots times candidates or strata would take minutes.
 import random
 import sitesample { Candidate, StratumPlan, SurveyCandidate }
-import tasks
+import ./checks { check, in_time }
 
 const count = 1_000_000
 const time_allowed = 20s
-
-fn check(is_true: Bool, rule: Str) {
-  if not is_true { panic("broken rule: {rule}") }
-}
 
 // `certain` holds the indexes of the main sites that have a chance of 1.
 fn check_rules(certain: [Int], keep: [Int], weights: [F64]) {
@@ -45,11 +41,9 @@ fn try_keeping(kept: Size, size: Int, strata: Size) {
   keep = List.filled_by(kept, at => count - 1 - at)
   title = "{kept} kept of {size} sites, in {strata} strata"
   start = Clock.monotonic()
-  tasks.isolated(tasks.Limits { cpu: :total(time_allowed) }, () => {
+  in_time(time_allowed, title, () => {
     if strata == 0 { try_sample(keep, size) } else { try_survey(keep, size, strata) }
-  }) catch tasks.StopReport(report) {
-    panic("{title}: {report}")
-  }
+  })
 
   Console.print("{title}: {Clock.monotonic() - start}")
 }

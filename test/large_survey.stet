@@ -3,7 +3,7 @@
 import math { tau }
 import random
 import sitesample { StratumPlan, Survey, SurveyCandidate }
-import tasks
+import ./checks { check, check_weights, in_time }
 
 const count = 1_000_000
 const time_allowed = 20s
@@ -28,22 +28,11 @@ fn candidate(layout: Layout, at: Int, strata: Int, edit rng: random.Rng) -> Surv
   }
 }
 
-fn check(is_true: Bool, rule: Str) {
-  if not is_true { panic("broken rule: {rule}") }
-}
-
 fn check_rules(survey: Survey, weights: [F64], size: Int) {
   indexes = Set.of(survey.sites.map(site => site.index))
   check(indexes.size == survey.strata.size * size, "the sites are all different")
   check(survey.strata.all(stratum => stratum.sites.size == size), "each stratum has its size")
-  check(weights.all(weight => weight >= 1.0), "no analysis weight is below 1")
-
-  var totals = Map<Text, F64>()
-  for place, site in survey.sites { totals.get_or_insert(site.stratum, 0.0) += weights[place] }
-  members = F64(count / survey.strata.size)
-  for _, total in totals {
-    check(total.is_near(members, members * 1e-9), "a stratum's weights add up to its candidates")
-  }
+  check_weights(survey, weights, members: count / survey.strata.size)
 }
 
 fn try_survey(layout: Layout, strata: Size, size: Int) {
@@ -55,8 +44,7 @@ fn try_survey(layout: Layout, strata: Size, size: Int) {
 
   title = "{layout}, {strata} strata of {size} sites"
   start = Clock.monotonic()
-  limits = tasks.Limits { cpu: :total(time_allowed) }
-  tasks.isolated(limits, () => {
+  in_time(time_allowed, title, () => {
     var luck = random.new(2)
     var survey = sitesample.draw_survey(candidates, plan, () => luck.float())
     if plan[0].reserves > 0 {
@@ -66,9 +54,7 @@ fn try_survey(layout: Layout, strata: Size, size: Int) {
     scores = survey.strata.map(stratum => stratum.score()) + [survey.score()]
     check(scores.all(score => score.is_finite()), "each score is a number")
     check_rules(survey, survey.analysis_weights(), size)
-  }) catch tasks.StopReport(report) {
-    panic("{title}: {report}")
-  }
+  })
 
   Console.print("{title}: {Clock.monotonic() - start}")
 }

@@ -2,7 +2,7 @@
 // under a second here, even where the chances need all 52 doublings.
 import random
 import sitesample { StratumPlan, SurveyCandidate }
-import tasks
+import ./checks { check_weights, in_time }
 
 const count = 1_000_000
 const time_allowed = 5s
@@ -15,10 +15,6 @@ fn weight_of(kind: Weights, is_early: Bool, edit rng: random.Rng) -> F64 {
     :tiny_beside_the_sites => if is_early { 1.0 } else { 1e-300 }
     :every_scale => F64(10).pow(600.0 * rng.float() - 300.0)
   }
-}
-
-fn check(is_true: Bool, rule: Str) {
-  if not is_true { panic("broken rule: {rule}") }
 }
 
 // `size` and `replacements` are for each stratum.
@@ -42,20 +38,9 @@ fn try_weighing(kind: Weights, strata: Size, size: Int, replacements: Int) {
 
   title = "{kind}, {strata} strata of {size} sites and {replacements} replacements"
   start = Clock.monotonic()
-  limits = tasks.Limits { cpu: :total(time_allowed) }
-  weights = tasks.isolated(limits, () => survey.analysis_weights()) catch tasks.StopReport(report) {
-    panic("{title}: {report}")
-  }
-
+  weights = in_time(time_allowed, title, () => survey.analysis_weights())
   Console.print("{title}: {Clock.monotonic() - start}")
-
-  check(weights.all(weight => weight >= 1.0), "no analysis weight is below 1")
-  var totals = Map<Text, F64>()
-  for place, site in survey.sites { totals.get_or_insert(site.stratum, 0.0) += weights[place] }
-  members = F64(count / strata)
-  for _, total in totals {
-    check(total.is_near(members, members * 1e-9), "a stratum's weights add up to its candidates")
-  }
+  check_weights(survey, weights, members: count / strata)
 }
 
 fn main() {

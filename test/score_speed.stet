@@ -3,7 +3,7 @@
 import math { tau }
 import random
 import sitesample { Candidate, Sample }
-import tasks
+import ./checks { in_time }
 
 const count = 100_000
 const size = 30_000
@@ -21,10 +21,7 @@ fn drawn(candidates: [Candidate], edit rng: random.Rng) -> Sample {
 }
 
 fn check_speed(sample: Sample, map: Str) {
-  limits = tasks.Limits { cpu: :total(time_allowed) }
-  _ = tasks.isolated(limits, () => sample.score()) catch tasks.StopReport(report) {
-    panic("no score for {map}: {report}")
-  }
+  _ = in_time(time_allowed, "no score for {map}", () => sample.score())
 }
 
 // Each size of map is tried beside each size of outlier, across the whole range of coordinates.

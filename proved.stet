@@ -1,4 +1,4 @@
-// What's proved about a whole survey, which takes several calls.
+// What's proved about a whole season's work with a sample or a survey, which takes several calls.
 
 import ./sitesample { Candidate, Fraction, Sample, StratumPlan, Survey, SurveyCandidate }
 import ./src/frame
@@ -6,7 +6,7 @@ import ./src/strata
 
 // Draws a sample from any random numbers, and then takes any reports of inaccessible sites, even
 // mistaken ones. The crew still has a full list of different sites, none of them with zero weight.
-pub fn survey(
+pub fn sample_after_reports(
   candidates: [Candidate],
   size: Int,
   reserves: Int,
@@ -52,7 +52,7 @@ pub fn survey(
 
 // The same for a survey in strata. Each stratum still has a full list of its own sites, and its
 // share of the visiting order wherever the crew stops.
-pub fn survey_in_strata(
+pub fn survey_after_reports(
   candidates: [SurveyCandidate],
   plan: [StratumPlan],
   numbers: [Fraction],

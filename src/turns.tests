@@ -9,7 +9,7 @@ test letters {
   [3]       => "AAA"
 }
 
-// Follows the ticket's rule, looking through every stratum for each place.
+// Follows README.md's rule for the visiting order, looking through every stratum for each place.
 fn expect_the_rule(sizes: [Size]) {
   total = sizes.sum()
   var had = List.filled(sizes.size, 0)

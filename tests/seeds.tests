@@ -1,4 +1,4 @@
-// Pins what seeds give. A crew picks a survey up by drawing it again, perhaps with a later version
+// Pins what seeds give. A crew picks a sample up by drawing it again, perhaps with a later version
 // of this package, so a change that fails here would send them to other sites. Mend the change, and
 // leave these answers alone.
 import random
@@ -27,14 +27,14 @@ fn candidates_for(layout: Layout) -> List<Candidate> {
 }
 
 // The three main sites, and then every reserve, which takes several rounds.
-fn whole_survey(layout: Layout, seed: Int) -> List<Size> {
+fn sites_and_reserves(layout: Layout, seed: Int) -> List<Size> {
   candidates = candidates_for(layout)
   eligible = candidates.count(each => each.weight > 0.0)
   sample = sample_of(candidates, size: 3, reserves: eligible - 3, seed: seed)
   indexes(sample.sites + sample.reserves)
 }
 
-test whole_survey {
+test sites_and_reserves {
   :regular, 1       => [24, 21, 12, 8, 22, 1, 14, 20, 7, 3, 19, 6, 13, 15, 2, 4, 18, 5, 9, 17, 0, 23, 16, 10, 11]
   :regular, 2027    => [0, 8, 17, 10, 24, 16, 5, 9, 21, 7, 23, 14, 1, 4, 22, 12, 18, 15, 11, 19, 20, 2, 6, 13, 3]
   :coinciding, 1    => [8, 9, 11, 10, 0, 2, 3, 6, 7, 5, 1, 4]
@@ -47,7 +47,7 @@ test whole_survey {
   :projected, 2027  => [17, 12, 3, 10, 8, 16, 7, 15, 6, 18, 5, 1, 9, 19, 11, 0, 4, 2, 13, 14]
 }
 
-// A checksum of 200 surveys on maps whose coordinates are below `side` units, with any `others`
+// A checksum of 200 samples on maps whose coordinates are below `side` units, with any `others`
 // added. It covers their sites, reserves and chances, and how many random numbers each took, since
 // a caller may go on to draw the next region from the same generator.
 fn checksum(side: Int, unit: F64 = 1.0, others: [Candidate] = []) -> u64 {
@@ -84,7 +84,7 @@ test "seeds give the same in decimal units, and at the smallest and largest coor
   expect checksum(17, F64.from_bits(1), [Candidate { x: 1e15, y: -1e15 }]) == 895502004753931615
 }
 
-test "a survey that ran out of reserves is picked up where it was left" (seed: Int) {
+test "a sample that ran out of reserves is picked up where it was left" (seed: Int) {
   candidates = candidates_for(each(Layout.all))
   var first = sample_of(candidates, size: 3, reserves: 4, seed: seed)
   for at in [2, 0, 2, 1] { _ = first.replace(first.sites[at].index) }

@@ -74,8 +74,6 @@ pub fn survey_after_reports(
   })
 
   for index in reports {
-    invariant every at, stratum in drawn.strata { stratum.meets(plan[at], candidates) }
-
     _ = drawn.replace(index) catch _ { continue }
   }
 

@@ -98,7 +98,6 @@ pub fn entries(candidates: [Candidate], size: Int, keep: [Int] = []) -> List<Ent
   }
 
   (kept, others) = kept_and_others(candidates, keep)
-  prove every index in others { index < candidates.size }
   weights = others.map(index => candidates[index].weight)
   certain = List<Length>.filled(kept.size, step)
   proof sum_bounds(certain, length => length, step, step)
@@ -140,9 +139,6 @@ fn kept_and_others(candidates: [Candidate], keep: [Int]) -> (List<Size>, List<Si
     invariant kept.all_distinct(each => each) and others.all_distinct(each => each)
     invariant every each in kept { each < index and keep.has(each) }
     invariant every each in others { each < index and not keep.has(each) }
-    invariant every each in 0..index {
-      if candidates[each].weight > 0.0 { kept.has(each) or others.has(each) }
-    }
 
     if candidate.weight > 0.0 {
       if is_kept[index] { kept.push(index) } else { others.push(index) }

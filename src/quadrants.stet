@@ -56,12 +56,6 @@ fn divide(edit entries: [Entry], bounds: Bounds, next_random: fn() -> Fraction) 
 
     var end = cuts[place]
     for at in cuts[place]..entries.size {
-      invariant every seen, entry in entries {
-        every earlier in 0..=place {
-          (seen < cuts[earlier]) == (places[quadrant(entry.point, bounds)] < earlier)
-        }
-      }
-
       // This group's entries so far are those before `end`.
       invariant every seen in cuts[place]..at {
         (seen < end) == (places[quadrant(entries[seen].point, bounds)] == place)

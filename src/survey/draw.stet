@@ -2,8 +2,8 @@
 
 part of sitesample
 
-import /src/plane { Point }
-import /src/strata { Group }
+import ../plane { Point }
+import ../strata { Group }
 
 // Draws the plan's strata in order. Each gets what `draw` would give from the next random numbers,
 // if the other strata's candidates had no weight. How many numbers that uses depends on neither the

@@ -2,8 +2,8 @@
 
 part of sitesample
 
-import /src/strata
-import /src/turns { Turn }
+import ../strata
+import ../turns { Turn }
 
 // A place that could be sampled, and the name of its stratum:
 // `SurveyCandidate { stratum, x, y, weight }`. The rest is as for a `Candidate`.

@@ -28,6 +28,15 @@ test "the size, the reserves and the kept plots use no more random numbers" {
   expect numbers_used(grid(4), size: 4, reserves: 2, keep: [0, 5]) == 17
 }
 
+test "a draw uses about 1.85 random numbers for each scattered candidate, and 3 on a transect" {
+  var rng = random.new(2)
+  scattered = List.filled_by(10_000, _ => Candidate { x: rng.float(), y: rng.float() })
+  transect = scattered.map(each => Candidate { ..each, y: 0.0 })
+  size = each(1, 5000)
+  expect 18_300 <= numbers_used(scattered, size) <= 18_700
+  expect 29_900 <= numbers_used(transect, size) < 30_000
+}
+
 test "a random number outside its range panics" {
   number = each(1.0, -0.5, F64.nan())
   sim.allow_panics(1)

@@ -43,7 +43,10 @@ pub type Sample {
 
   // The candidates that have weight, in their order on the line.
   entries: List<Entry>,
+  // How many reserves have been used.
+  replacements: Size = 0,
 }
+  claim @replacements == @inaccessible.size
   // No site is listed twice, so one that was inaccessible never comes back.
   claim (@sites + @reserves + @inaccessible).all_distinct(site => site.index)
   // Nobody is sent beyond the limit on coordinates, where a position stands for a missing one.
@@ -138,38 +141,27 @@ pub fn Sample.replace(edit self, index: Int) -> Site fails ReplaceError {
   }
 
   at = @sites.find_where(site => site.index == index) else fail :not_in_sample(index)
-  use_reserve(edit @sites, edit @reserves, edit @inaccessible, at)
+  reserve = take_reserve(edit @reserves, edit @replacements)
+  @inaccessible.push(@sites[at])
+  @sites[at] = reserve
+  reserve
 }
 
-// Takes the lists of a sample or a stratum. Puts the next unused reserve in the place of the site
-// at `at`, which moves to `inaccessible`, and returns that reserve.
-fn use_reserve<S: Copy + Owned>(
-  edit sites: List<S>,
-  edit reserves: List<S>,
-  edit inaccessible: List<S>,
-  at: Size,
-) -> S fails ReplaceError {
+// Removes the next unused reserve of a sample or a stratum, and counts that as a replacement.
+fn take_reserve<S: Owned>(edit reserves: List<S>, edit replacements: Size) -> S fails ReplaceError {
   claim succeeds == (old reserves.size > 0)
   claim if fails {
-    identical((sites, reserves, inaccessible), (old sites, old reserves, old inaccessible))
+    identical(reserves, old reserves) and replacements == old replacements
   }
 
   claim if succeeds {
-    identical([result] + reserves, old reserves)
-      and at < old sites.size
-      and identical(sites, (old sites).with_item_at(at, result))
-      and identical(inaccessible, old inaccessible + [(old sites)[at]])
-  }
-
-  claim every site in sites + reserves {
-    any each in old sites + old reserves { identical(each, site) }
+    identical([result] + reserves, old reserves) and replacements == old replacements + 1
   }
 
   if reserves.is_empty() { fail :no_reserves_left }
 
-  reserve = reserves.remove(0)
-  inaccessible.push(replace(edit sites[at], reserve))
-  reserve
+  replacements += 1
+  reserves.remove(0)
 }
 
 // Scores how evenly the current sites represent the candidates. Lower is better, down to 0, but
@@ -183,7 +175,7 @@ pub fn Sample.score(self) -> F64 { balance.score(@entries, @sites, site => site.
 pub fn Sample.analysis_weights(self) -> List<F64> {
   claim result.size == @sites.size and every weight in result { weight >= 1.0 }
 
-  analysis.weights(@sites.map(site => site.chance), @entries, @inaccessible.size)
+  analysis.weights(@sites.map(site => site.chance), @entries, @replacements)
 }
 
 // The sample has the numbers that were asked for, and each site and reserve is a candidate whose

@@ -118,6 +118,7 @@ pub fn groups(candidates: [SurveyCandidate], plan: [StratumPlan], keep: [Int]) -
 
   is_kept = keeping.flags(keep, candidates.size)
   var found = List<Group>()
+  found.reserve(plan.size)
   for at, members in take by_stratum {
     invariant found.size == at and every done, group in found {
       group.is_for(plan[done].name, candidates, keep) and leaves_room(candidates, plan[done], keep)

@@ -16,8 +16,7 @@ pub fn survey_chances_keeping(
   plan: [StratumPlan],
   keep: [Int],
 ) -> List<F64> fails SurveyError | KeepError {
-  without_reserves = plan.map(stratum => StratumPlan { ..stratum, reserves: 0 })
-  groups = strata.groups(candidates, without_reserves, keep)
+  groups = strata.groups(candidates, plan.map(each => StratumPlan { ..each, reserves: 0 }), keep)
   var by_index = List.filled(candidates.size, 0.0)
   for at, group in groups {
     own = inclusion_chances_keeping(group.own(candidates), plan[at].size, group.kept) catch _ {

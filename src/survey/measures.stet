@@ -20,5 +20,5 @@ pub fn Survey.analysis_weights(self) -> List<F64> {
 }
 
 fn Stratum.analysis_weights(self) -> List<F64> {
-  analysis.weights(@sites.map(site => site.chance), @entries, @inaccessible.size)
+  analysis.weights(@sites.map(site => site.chance), @entries, @replacements)
 }

@@ -22,9 +22,10 @@ pub fn Survey.replace(edit self, index: Int) -> SurveySite fails ReplaceError {
   place = @sites.find_where(site => site.index == index) else fail :not_in_sample(index)
   turn = @order[place]
   edit stratum = @strata[turn.stratum]
-  reserve =
-    use_reserve(edit stratum.sites, edit stratum.reserves, edit stratum.inaccessible, turn.at)
-  @inaccessible.push(replace(edit @sites[place], reserve))
+  reserve = take_reserve(edit stratum.reserves, edit stratum.replacements)
+  stratum.sites[turn.at] = reserve
+  @inaccessible.push(@sites[place])
+  @sites[place] = reserve
   reserve
 }
 

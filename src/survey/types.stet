@@ -27,12 +27,12 @@ pub type Stratum {
   // Its unused reserves, in the order to use them.
   pub readonly reserves: List<SurveySite>,
 
-  // Its sites that have been replaced, earliest first.
-  inaccessible: List<SurveySite> = [],
   // Its candidates that have weight, by their indexes in the whole list.
   entries: List<Entry>,
+  // How many of its reserves have been used.
+  replacements: Size = 0,
 }
-  claim (@sites + @reserves + @inaccessible).all_distinct(site => site.index)
+  claim (@sites + @reserves).all_distinct(site => site.index)
   claim every site in @sites + @reserves {
     site.stratum == @name and chances.is_chance(site.chance)
   }

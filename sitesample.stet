@@ -78,8 +78,10 @@ pub fn draw(
   claim if succeeds {
     result.meets(candidates, size, reserves)
       and result.has_chances(inclusion_chances(candidates, size))
-      and result.is_marked_among(frame.entries(candidates, size))
+      and is_permutation(result.entries, frame.entries(candidates, size))
   }
+
+  claim if succeeds { result.is_marked_from_a_fair_start() }
 
   draw_keeping(candidates, size, reserves, [], next_random) catch KeepError(_) {
     panic("no plot is kept")
@@ -99,8 +101,10 @@ pub fn draw_keeping(
   claim if succeeds {
     result.meets(candidates, size, reserves)
       and result.has_chances(inclusion_chances_keeping(candidates, size, keep))
-      and result.is_marked_among(frame.entries(candidates, size, keep))
+      and is_permutation(result.entries, frame.entries(candidates, size, keep))
   }
+
+  claim if succeeds { result.is_marked_from_a_fair_start() }
 
   claim if succeeds {
     every index in keep {
@@ -199,10 +203,10 @@ spec fn Sample.has_chances(self, by_index: [F64]) -> Bool {
     }
 }
 
-// Each entry is on the line, for a length that's its chance. The main sites are those marked from a
-// start that was picked from a whole step, so `steps.length_is_chance` applies.
-spec fn Sample.is_marked_among(self, entries: [Entry]) -> Bool {
-  is_permutation(@entries, entries) and any luck.pick(_, count) returned start {
+// The main sites are those marked from a start that was picked from a whole step. Each entry's
+// length on the line is its chance, so `steps.length_is_chance` applies.
+spec fn Sample.is_marked_from_a_fair_start(self) -> Bool {
+  any luck.pick(_, count) returned start {
     count == chances.step and are_marked(@sites, @entries, start)
   }
 }
